@@ -1,0 +1,22 @@
+test "an alphabet needs two characters" {
+  expect Alphabet.new(each("", "a")) fails :too_few_characters
+  expect Alphabet.new("ab").base() == 2
+}
+
+test "an alphabet has to be ASCII, in byte order, with no repeats" {
+  expect Alphabet.new("abé") fails :not_ascii(2)
+  expect Alphabet.new("abAB") fails :not_ascending(2)
+  expect Alphabet.new("abbc") fails :not_ascending(2)
+}
+
+test "all of ASCII is an alphabet" {
+  all = List.filled_by(128, at => u8(at)).into_text() else panic("ASCII is text")
+  expect Alphabet.new(all).base() == 128
+}
+
+test "a digit is its character's position" {
+  alphabet = Alphabet.new("-az")
+  expect alphabet.decode("za-a") == [2, 1, 0, 1]
+  expect alphabet.encode([2, 1, 0, 1]) == "za-a"
+  expect alphabet.decode("azb") fails ForeignCharacter { at: 2 }
+}
