@@ -57,3 +57,9 @@ internal fn check(digits: [u8], base: Base) fails Flaw {
   if digits.size < size { fail :too_short }
   if digits.size > size and last == 0 { fail :trailing_zero }
 }
+
+// Makes a key by padding a prefix with `filler` until its whole part is complete.
+internal fn completed(take prefix: List<u8>, filler: u8, base: Base) -> List<u8> {
+  prefix.grow_to(whole_size(prefix, base), filler)
+  prefix
+}
