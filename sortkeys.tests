@@ -19,3 +19,39 @@ test "a malformed key's flaw is named" {
 test "no key is made of just the lowest character, or just the highest" {
   expect check(each("0", "z").repeat(each(1..100))) fails :too_short
 }
+
+// Keys are stored, and writers on different versions have to agree, so these mustn't change.
+test "a key is made for each kind of place" {
+  expect between(none, none) == "V"
+  expect between("V", none) == "W0"
+  expect between(none, "V") == "Uz"
+  expect between("V", "W0") == "VV"
+  expect between("Wz", none) == "X00"
+  expect between(none, none, base36) == "i"
+  expect between("100", "101", Alphabet.new("01")) == "1001"
+}
+
+test "a batch is made for each kind of place" {
+  expect batch(none, none, 3) == ["Uz", "V", "W0"]
+  expect batch("W0", none, 3) == ["W1", "W2", "W3"]
+  expect batch(none, "V", 3) == ["Ux", "Uy", "Uz"]
+  expect batch("V", "W0", 3) == ["VF", "VV", "Vk"]
+  expect batch(each<Str?>(none, "V"), each<Str?>(none, "W0"), 0).is_empty()
+}
+
+test "bad bounds are refused, even for no keys" {
+  count = each(0, 1, 5)
+  expect batch("V", "V", count) fails :equal
+  expect batch("W0", "V", count) fails :reversed
+  expect batch("V1", "V", count) fails :reversed
+  expect batch("", none, count) fails :malformed_lower(:empty)
+  expect batch(none, "V0", count) fails :malformed_upper(:trailing_zero)
+  expect batch("W", "-", count) fails :malformed_lower(:too_short)
+  expect batch("W0", "-", count) fails :malformed_upper(:foreign_character(0))
+}
+
+test "a refusal says which bound is wrong, and why" {
+  message = between("V", "W-") catch e { "{e}" }
+  expect message
+    == "the upper bound is malformed: the key's character at byte 1 isn't in the alphabet"
+}
