@@ -6,6 +6,7 @@ internal type Base = Int where 2 <= it <= 128
 
 // The characters that keys are made of.
 pub type Alphabet { characters: List<u8> } where 2 <= characters.size <= 128
+  claim is_ascending_ascii(@characters)
 
 // Why some characters can't be an alphabet. Each number is a byte offset.
 pub type BadAlphabet = too_few_characters | not_ascii(Int) | not_ascending(Int)
@@ -23,7 +24,13 @@ BadAlphabet is Shown {
 // Makes an alphabet of two or more ASCII characters, given in ascending byte order. Any other order
 // is refused rather than sorted, since its author may expect keys to sort in that order.
 pub fn Alphabet.new(characters: Str) -> Alphabet fails BadAlphabet {
+  claim succeeds == (characters.size >= 2 and is_ascending_ascii(characters.bytes))
+  claim if succeeds { result.characters == characters.bytes }
+
   for at, byte in characters.bytes {
+    invariant is_ascending_ascii(characters.bytes[..at])
+    invariant at == 0 or characters[at - 1] >= at - 1
+
     if byte >= 128 { fail :not_ascii(at) }
     if at > 0 and byte <= characters[at - 1] { fail :not_ascending(at) }
   }
@@ -37,6 +44,9 @@ internal fn Alphabet.base(self) -> Base { @characters.size }
 internal data ForeignCharacter { at: Int }
 
 internal fn Alphabet.decode(self, text: Str) -> List<u8> fails ForeignCharacter {
+  claim succeeds == @covers(text.bytes)
+  claim if succeeds { result == @digits_of(text.bytes) }
+
   var digits = List<u8>()
   for at, byte in text.bytes {
     digit = @characters.find(byte) else fail ForeignCharacter { at }
@@ -47,7 +57,66 @@ internal fn Alphabet.decode(self, text: Str) -> List<u8> fails ForeignCharacter 
 }
 
 internal fn Alphabet.encode(self, digits: [u8]) -> Text {
+  claim result.bytes == @spelling_of(digits)
+
   var text = ""
-  for digit in digits { text.push(@characters[digit]) }
+  for at, digit in digits {
+    invariant text.bytes == @spelling_of(digits[..at])
+
+    text.push(@characters[digit])
+  }
+
   text
+}
+
+// The claims are written in terms of these definitions.
+
+spec fn is_ascending_ascii(bytes: [u8]) -> Bool {
+  every j in 0..bytes.size {
+    bytes[j] < 128 and every i in 0..j { bytes[i] < bytes[j] }
+  }
+}
+
+internal spec fn are_digits(digits: [u8], base: Int) -> Bool {
+  every digit in digits { digit < base }
+}
+
+internal spec fn Alphabet.covers(self, text: [u8]) -> Bool {
+  every byte in text { @characters.has(byte) }
+}
+
+internal spec fn Alphabet.digits_of(self, text: [u8]) -> [u8] {
+  text.map(byte => u8(@characters.find(byte) else 0))
+}
+
+internal spec fn Alphabet.spelling_of(self, digits: [u8]) -> [u8] {
+  digits.map(digit => @characters.get(digit) else 0)
+}
+
+internal proof fn text_reads_back(alphabet: Alphabet, text: [u8]) {
+  require alphabet.covers(text)
+  claim are_digits(alphabet.digits_of(text), alphabet.base())
+  claim alphabet.spelling_of(alphabet.digits_of(text)) == text
+}
+
+internal proof fn digits_read_back(alphabet: Alphabet, digits: [u8]) {
+  require are_digits(digits, alphabet.base())
+  claim alphabet.covers(alphabet.spelling_of(digits))
+  claim alphabet.digits_of(alphabet.spelling_of(digits)) == digits
+}
+
+internal proof fn spelling_keeps_order(alphabet: Alphabet, a: [u8], b: [u8]) {
+  require are_digits(a, alphabet.base()), are_digits(b, alphabet.base())
+  claim (alphabet.spelling_of(a) < alphabet.spelling_of(b)) == (a < b)
+
+  proof less_past(a, b, 0)
+  proof less_past(alphabet.spelling_of(a), alphabet.spelling_of(b), 0)
+
+  if a.size > 0 and b.size > 0 and a[0] == b[0] {
+    spelling_keeps_order(alphabet, a[1..], b[1..])
+    less_past(a, b, 1)
+    less_past(alphabet.spelling_of(a), alphabet.spelling_of(b), 1)
+    prove alphabet.spelling_of(a)[1..] == alphabet.spelling_of(a[1..])
+    prove alphabet.spelling_of(b)[1..] == alphabet.spelling_of(b[1..])
+  }
 }
