@@ -3,18 +3,30 @@
 // whole part is used up.
 
 import ./alphabet { Base }
-import ./format { completed, middle_digit, top_digit, whole_size }
+import ./format {
+  are_rising_keys, completed, is_key, middle_digit, run_size, top_digit, whole_size, whole_size_of,
+}
 
 // Returns consecutive whole keys around the middle of the alphabet, where they're shortest.
 internal fn first_keys(count: Size, base: Base) -> List<List<u8>> {
+  claim result.size == count and are_rising_keys(result, base)
+
   if count == 0 { return [] }
   middle = completed([middle_digit(base)], 0, base)
   keys_before(middle, (count - 1) / 2, base) + [middle] + keys_after(middle, count / 2, base)
 }
 
 internal fn keys_after(lower: [u8], count: Size, base: Base) -> List<List<u8>> {
+  proved require is_key(lower, base)
+  claim result.size == count and are_rising_keys(result, base)
+  claim every key in result { lower < key }
+
   var keys = List<List<u8>>(), key = copy lower
-  for _ in 0..count {
+  for made in 0..count {
+    invariant keys.size == made and is_key(key, base) and lower <= key
+    invariant are_rising_keys(keys, base)
+    invariant every earlier in keys { lower < earlier and earlier <= key }
+
     key = next_whole(key, base)
     keys.push(key)
   }
@@ -23,8 +35,19 @@ internal fn keys_after(lower: [u8], count: Size, base: Base) -> List<List<u8>> {
 }
 
 internal fn keys_before(upper: [u8], count: Size, base: Base) -> List<List<u8>> {
+  proved require is_key(upper, base)
+  claim result.size == count and are_rising_keys(result, base)
+  claim every key in result { key < upper }
+
   var keys = List<List<u8>>(), key = copy upper
-  for _ in 0..count {
+  for made in 0..count {
+    invariant keys.size == made and is_key(key, base) and key <= upper
+    invariant every j in 0..keys.size {
+      every i in 0..j { keys[j] < keys[i] }
+    }
+
+    invariant every earlier in keys { is_key(earlier, base) and key <= earlier and earlier < upper }
+
     key = previous_whole(key, base)
     keys.push(key)
   }
@@ -35,22 +58,33 @@ internal fn keys_before(upper: [u8], count: Size, base: Base) -> List<List<u8>> 
 
 // Returns the whole key that follows this key's whole part.
 fn next_whole(key: [u8], base: Base) -> List<u8> {
+  proved require is_key(key, base)
+  claim is_key(result, base) and key < result
+
   whole = key[..whole_size(key, base)]
   at = whole.find_last_where(digit => digit != top_digit(base))
     else panic("a whole part is longer than its run of top digits")
 
   var prefix = copy whole[..at]
   prefix.push(whole[at] + 1)
-  completed(prefix, 0, base)
+  next = completed(prefix, 0, base)
+  proof less_past(key, next, at)
+  next
 }
 
 // Returns the whole key that precedes this key's whole part.
 fn previous_whole(key: [u8], base: Base) -> List<u8> {
+  proved require is_key(key, base)
+  claim is_key(result, base) and result < key
+
   whole = key[..whole_size(key, base)]
   at = whole.find_last_where(digit => digit != 0)
     else panic("a whole part is longer than its run of zeros")
 
   var prefix = copy whole[..at]
   prefix.push(whole[at] - 1)
-  completed(prefix, top_digit(base), base)
+  prove run_size(prefix) >= min(at, run_size(key))
+  previous = completed(prefix, top_digit(base), base)
+  proof less_past(previous, key, at)
+  previous
 }

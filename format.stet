@@ -13,7 +13,7 @@
 //
 // A fraction can't end in the lowest digit, since nothing would fit between 5 and 50.
 
-import ./alphabet { Base }
+import ./alphabet { Base, are_digits }
 
 // Why a text isn't a key.
 pub type Flaw =
@@ -43,6 +43,7 @@ internal fn top_digit(base: Base) -> u8 { u8(base - 1) }
 // Returns the size of the whole part of a key that begins with these digits.
 internal fn whole_size(digits: [u8], base: Base) -> Int {
   require not digits.is_empty()
+  claim result == whole_size_of(digits, base)
 
   head = digits[0]
   size = 1 + (Int(head) - middle_digit(base)).abs()
@@ -52,6 +53,8 @@ internal fn whole_size(digits: [u8], base: Base) -> Int {
 }
 
 internal fn check(digits: [u8], base: Base) fails Flaw {
+  claim if are_digits(digits, base) { succeeds == is_key(digits, base) }
+
   last = digits.last() else fail :empty
   size = whole_size(digits, base)
   if digits.size < size { fail :too_short }
@@ -60,6 +63,54 @@ internal fn check(digits: [u8], base: Base) fails Flaw {
 
 // Makes a key by padding a prefix with `filler` until its whole part is complete.
 internal fn completed(take prefix: List<u8>, filler: u8, base: Base) -> List<u8> {
+  proved require are_digits(prefix, base) and filler < base
+
+  // Otherwise the padding could lengthen the run at the start, and so the whole part.
+  proved require prefix.size > 0 and prefix[prefix.size - 1] != filler
+  proved require filler == 0 or prefix.size <= whole_size_of(prefix, base)
+  claim is_key(result, base)
+  claim result.size == max((old prefix).size, whole_size_of(old prefix, base))
+  claim whole_size_of(result, base) == whole_size_of(old prefix, base)
+  claim result[..(old prefix).size] == old prefix
+  claim every at in (old prefix).size..result.size { result[at] == filler }
+
+  spec start = prefix
   prefix.grow_to(whole_size(prefix, base), filler)
+  prove prefix[0] == start[0]
+  prove run_size(prefix) == run_size(start)
   prefix
+}
+
+// The claims are written in terms of these definitions.
+
+internal spec fn is_key(digits: [u8], base: Int) -> Bool {
+  size = whole_size_of(digits, base)
+  are_digits(digits, base)
+    and digits.size >= size
+    and (digits.size == size or digits[digits.size - 1] != 0)
+}
+
+internal spec fn whole_size_of(digits: [u8], base: Int) -> Int {
+  claim result >= 1
+
+  if digits.is_empty() { return 1 }
+  head = Int(digits[0])
+  distance = max(head - base / 2, base / 2 - head)
+  if head == 0 or head == base - 1 { 1 + distance + 2 * run_size(digits) } else { 1 + distance }
+}
+
+// How many digits at the start are the same.
+internal spec fn run_size(digits: [u8]) -> Int {
+  claim 0 <= result <= digits.size
+  claim every at in 0..result { digits[at] == digits[0] }
+  claim result == digits.size or digits[result] != digits[0]
+
+  head = digits.first() else return 0
+  digits.find_where(digit => digit != head) else digits.size
+}
+
+internal spec fn are_rising_keys(keys: [List<u8>], base: Int) -> Bool {
+  every j in 0..keys.size {
+    is_key(keys[j], base) and every i in 0..j { keys[i] < keys[j] }
+  }
 }

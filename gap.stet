@@ -4,8 +4,10 @@
 // that have a given count of digits form a grid. We find the coarsest grid that has enough points
 // between the bounds, and take evenly spaced ones.
 
-import ./alphabet { Base }
-import ./format { completed }
+part proofs/gap
+
+import ./alphabet { Base, are_digits }
+import ./format { are_rising_keys, completed, is_key, run_size, whole_size_of }
 
 // The number of keys in a batch. The limit is the most items that a List can hold.
 pub type Count = Int where 0 <= it <= 1 << 48
@@ -15,23 +17,65 @@ pub type Count = Int where 0 <= it <= 1 << 48
 type Grid { width: Size, steps: Int }
 
 internal fn keys_between(lower: [u8], upper: [u8], count: Count, base: Base) -> List<List<u8>> {
+  proved require is_key(lower, base) and is_key(upper, base) and lower < upper
+  claim result.size == count and are_rising_keys(result, base)
+  claim every key in result { lower < key and key < upper }
+  claim every key in result { is_short(key.size, max(lower.size, upper.size), count, base) }
+
   grid = coarsest_grid(lower, upper, count, base)
   start = List.filled_by(grid.width, at => digit_at(lower, at))
+  proof same_value(start, lower, grid.width, base)
+  proof value_is_in_range(lower, grid.width, base)
+  proof value_is_in_range(upper, grid.width, base)
+
   var keys = List<List<u8>>()
+  spec var last_offset = 0
   for index in 0..count {
+    invariant keys.size == index and are_rising_keys(keys, base)
+    invariant every key in keys { lower < key and key < upper }
+    invariant every key in keys { is_short(key.size, max(lower.size, upper.size), count, base) }
+    invariant last_offset * (count + 1) <= grid.steps * index and last_offset >= 0
+    invariant every key in keys {
+      value(key, grid.width, base) <= value(lower, grid.width, base) + last_offset
+    }
+
     offset = grid.steps.mul_div(index + 1, count + 1, :floor) else never
-    keys.push(key_at(plus(start, offset, base), base))
+    proof offsets_rise(grid.steps, count, index, last_offset, offset)
+    key = key_at(plus(start, offset, base), base)
+    proof point_is_between(lower, key, upper, grid.width, base)
+    proof point_is_short(lower, key, upper, grid.width, count, base)
+    prove every earlier in keys { earlier < key } by {
+      value_decides_order(earlier, key, grid.width, base)
+    }
+
+    keys.push(key)
+    spec last_offset = offset
   }
 
   keys
 }
 
 fn coarsest_grid(lower: [u8], upper: [u8], count: Count, base: Base) -> Grid {
+  proved require is_key(lower, base) and is_key(upper, base) and lower < upper
+  claim count < result.steps <= 1 << 56
+  claim result.steps == rounded_up(upper, result.width, base) - value(lower, result.width, base)
+  claim is_short(result.width, max(lower.size, upper.size), count, base)
+
+  spec longest = max(lower.size, upper.size)
+  proof keys_differ_in_value(lower, upper, base)
   upper_size = significant_size(upper)
 
   // The distance has both bounds rounded down. It stays small, however long they are.
   var width = 0, distance = 0
   loop {
+    invariant width >= 0 and distance == value(upper, width, base) - value(lower, width, base)
+    invariant if width >= longest { distance >= base.power(width - longest) }
+    invariant distance < 1 << 56
+    invariant is_short(width, longest, count, base)
+    decreases max(longest - width, 0)
+      + if width < longest { count + 1 } else { max(count + 1 - distance, 0) }
+
+    proof value_decides_order(upper, lower, width, base)
     steps = if width < upper_size { distance + 1 } else { distance }
     if steps > count { return Grid { width, steps } }
     distance = distance * base + digit_at(upper, width) - digit_at(lower, width)
@@ -41,26 +85,60 @@ fn coarsest_grid(lower: [u8], upper: [u8], count: Count, base: Base) -> Grid {
 
 // Returns the point that's `offset` steps above this one on its grid.
 fn plus(take point: List<u8>, offset: Int, base: Base) -> List<u8> {
+  proved require are_digits(point, base) and 0 <= offset <= 1 << 56
+  proved require value(point, point.size, base) + offset < base.power(point.size)
+  claim are_digits(result, base) and result.size == (old point).size
+  claim value(result, result.size, base) == value(old point, result.size, base) + offset
+
+  spec width = point.size
+  spec total = value(point, width, base) + offset
   var carry = offset
   for at in reverse 0..point.size {
+    invariant point.size == width and are_digits(point, base) and 0 <= carry <= 1 << 56
+    invariant value(point, width, base) + carry * base.power(width - at) == total
+
+    spec before = point
     sum = carry + point[at]
     point[at] = u8(sum % base)
+    proof one_digit_changed(before, point, at, width, base)
+    proof carrying_keeps_total(carry, before[at], width - at - 1, base)
     carry = sum / base
   }
 
+  proof value_is_in_range(point, width, base)
+  proof scaling_keeps_order(0, carry, base.power(width))
   point
 }
 
 // Returns the key that has the same value as this point.
 fn key_at(take point: List<u8>, base: Base) -> List<u8> {
+  proved require are_digits(point, base) and value(point, point.size, base) > 0
+  claim is_key(result, base) and ends_by(result, (old point).size)
+  claim value(result, (old point).size, base) == value(old point, (old point).size, base)
+  claim result.size <= max((old point).size, whole_size_of(result, base))
+
+  spec whole_point = point
+  proof same_value(point, [], point.size, base)
+  proof value_of_nothing(point.size, base)
   point.truncate(significant_size(point))
-  completed(point, 0, base)
+  key = completed(point, 0, base)
+  proof same_value(key, whole_point, whole_point.size, base)
+  key
 }
 
 // Returns the number of digits, leaving out any zeros at the end.
 fn significant_size(digits: [u8]) -> Size {
+  claim result <= digits.size and ends_by(digits, result)
+  claim result == 0 or digits[result - 1] != 0
+
   if digits.find_last_where(digit => digit != 0) is some(at) { at + 1 } else { 0 }
 }
 
 // A number's digits go on as zeros forever.
 fn digit_at(digits: [u8], at: Int) -> u8 { digits.get(at) else 0 }
+
+// Whether a key of this size is longer than its longest bound by at most the number of digits that
+// it takes to write `count`.
+internal spec fn is_short(size: Int, longest_bound: Int, count: Int, base: Int) -> Bool {
+  size <= longest_bound or base.power(size - longest_bound - 1) <= count
+}
