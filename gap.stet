@@ -70,7 +70,7 @@ fn coarsest_grid(lower: [u8], upper: [u8], count: Count, base: Base) -> Grid {
   loop {
     invariant width >= 0 and distance == value(upper, width, base) - value(lower, width, base)
     invariant if width >= longest { distance >= base.power(width - longest) }
-    invariant distance < 1 << 56
+    invariant distance < 1 << 56 and width <= longest + max(distance, 0)
     invariant is_short(width, longest, count, base)
     decreases max(longest - width, 0)
       + if width < longest { count + 1 } else { max(count + 1 - distance, 0) }

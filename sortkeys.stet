@@ -37,6 +37,17 @@ pub const base36: Alphabet = known("0123456789abcdefghijklmnopqrstuvwxyz")
 // Returns a key that sorts strictly between two neighbours. Pass none for a side that has no
 // neighbour.
 pub fn between(lower: Str?, upper: Str?, alphabet: Alphabet = base62) -> Text fails BadBounds {
+  claim never panics
+  claim terminates
+  claim succeeds == are_good_bounds(lower, upper, alphabet)
+  claim if succeeds {
+    is_key(result.bytes, alphabet) and is_between(result, lower, upper)
+  }
+
+  claim if succeeds and lower is some(from) and upper is some(to) {
+    result.size <= max(from.size, to.size) + 1
+  }
+
   batch(lower, upper, 1, alphabet)[0]
 }
 
@@ -44,6 +55,28 @@ pub fn between(lower: Str?, upper: Str?, alphabet: Alphabet = base62) -> Text fa
 // side that has no neighbour. In a gap, these are far shorter than keys made one after another.
 pub fn batch(lower: Str?, upper: Str?, count: Count, alphabet: Alphabet = base62) -> List<Text>
     fails BadBounds {
+  claim never panics
+  claim terminates
+  claim succeeds == are_good_bounds(lower, upper, alphabet)
+  claim if succeeds { result.size == count }
+  claim if succeeds {
+    every key in result {
+      is_key(key.bytes, alphabet) and is_between(key, lower, upper)
+    }
+  }
+
+  claim if succeeds {
+    every j in 0..result.size {
+      every i in 0..j { result[i] < result[j] }
+    }
+  }
+
+  claim if succeeds and lower is some(from) and upper is some(to) {
+    every key in result {
+      gap.is_short(key.size, max(from.size, to.size), count, alphabet.base())
+    }
+  }
+
   low = parse_bound(lower, alphabet) catch flaw { fail :malformed_lower(flaw) }
   high = parse_bound(upper, alphabet) catch flaw { fail :malformed_upper(flaw) }
   base = alphabet.base()
@@ -52,10 +85,36 @@ pub fn batch(lower: Str?, upper: Str?, count: Count, alphabet: Alphabet = base62
     (some(from), none) => ends.keys_after(from, count, base)
     (none, some(to)) => ends.keys_before(to, count, base)
     (some(from), some(to)) => {
+      proof alphabets.spelling_keeps_order(alphabet, from, to)
       if from == to { fail :equal }
       if from > to { fail :reversed }
       gap.keys_between(from, to, count, base)
     }
+  }
+
+  prove format.are_rising_keys(keys, base)
+  prove every key in keys { is_key(alphabet.spelling_of(key), alphabet) } by {
+    alphabets.digits_read_back(alphabet, key)
+  }
+
+  prove every key in keys {
+    if low is some(from) { alphabet.spelling_of(from) < alphabet.spelling_of(key) }
+  } by {
+    if low is some(from) { alphabets.spelling_keeps_order(alphabet, from, key) }
+  }
+
+  prove every key in keys {
+    if high is some(to) { alphabet.spelling_of(key) < alphabet.spelling_of(to) }
+  } by {
+    if high is some(to) { alphabets.spelling_keeps_order(alphabet, key, to) }
+  }
+
+  prove every j in 0..keys.size {
+    every i in 0..j {
+      alphabet.spelling_of(keys[i]) < alphabet.spelling_of(keys[j])
+    }
+  } by {
+    alphabets.spelling_keeps_order(alphabet, keys[i], keys[j])
   }
 
   keys.map(digits => alphabet.encode(digits))
@@ -69,11 +128,34 @@ fn parse_bound(bound: Str?, alphabet: Alphabet) -> List<u8>? fails Flaw {
 }
 
 fn parse(key: Str, alphabet: Alphabet) -> List<u8> fails Flaw {
+  claim succeeds == is_key(key.bytes, alphabet)
+  claim if succeeds {
+    format.is_key(result, alphabet.base()) and alphabet.spelling_of(result) == key.bytes
+  }
+
   digits = alphabet.decode(key) catch foreign { fail :foreign_character(foreign.at) }
+  proof alphabets.text_reads_back(alphabet, key.bytes)
   format.check(digits, alphabet.base())
   digits
 }
 
 fn known(characters: Str) -> Alphabet {
   Alphabet.new(characters) catch _ { panic("a built-in alphabet is valid") }
+}
+
+// The claims are written in terms of these definitions.
+
+// Whether a text is a valid key. format.stet describes the format.
+pub spec fn is_key(text: [u8], alphabet: Alphabet) -> Bool {
+  alphabet.covers(text) and format.is_key(alphabet.digits_of(text), alphabet.base())
+}
+
+pub spec fn are_good_bounds(lower: Str?, upper: Str?, alphabet: Alphabet) -> Bool {
+  (if lower is some(from) { is_key(from.bytes, alphabet) })
+    and (if upper is some(to) { is_key(to.bytes, alphabet) })
+    and (if lower is some(from) and upper is some(to) { from < to })
+}
+
+pub spec fn is_between(key: Str, lower: Str?, upper: Str?) -> Bool {
+  (if lower is some(from) { from < key }) and (if upper is some(to) { key < to })
 }
