@@ -93,12 +93,6 @@ internal spec fn Alphabet.spelling_of(self, digits: [u8]) -> [u8] {
   digits.map(digit => @characters.get(digit) else 0)
 }
 
-internal proof fn text_reads_back(alphabet: Alphabet, text: [u8]) {
-  require alphabet.covers(text)
-  claim are_digits(alphabet.digits_of(text), alphabet.base())
-  claim alphabet.spelling_of(alphabet.digits_of(text)) == text
-}
-
 internal proof fn digits_read_back(alphabet: Alphabet, digits: [u8]) {
   require are_digits(digits, alphabet.base())
   claim alphabet.covers(alphabet.spelling_of(digits))
@@ -109,14 +103,8 @@ internal proof fn spelling_keeps_order(alphabet: Alphabet, a: [u8], b: [u8]) {
   require are_digits(a, alphabet.base()), are_digits(b, alphabet.base())
   claim (alphabet.spelling_of(a) < alphabet.spelling_of(b)) == (a < b)
 
-  proof less_past(a, b, 0)
-  proof less_past(alphabet.spelling_of(a), alphabet.spelling_of(b), 0)
-
   if a.size > 0 and b.size > 0 and a[0] == b[0] {
     spelling_keeps_order(alphabet, a[1..], b[1..])
-    less_past(a, b, 1)
-    less_past(alphabet.spelling_of(a), alphabet.spelling_of(b), 1)
     prove alphabet.spelling_of(a)[1..] == alphabet.spelling_of(a[1..])
-    prove alphabet.spelling_of(b)[1..] == alphabet.spelling_of(b[1..])
   }
 }

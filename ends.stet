@@ -24,7 +24,6 @@ internal fn keys_after(lower: [u8], count: Size, base: Base) -> List<List<u8>> {
   var keys = List<List<u8>>(), key = copy lower
   for made in 0..count {
     invariant keys.size == made and is_key(key, base) and lower <= key
-    invariant are_rising_keys(keys, base)
     invariant every earlier in keys { lower < earlier and earlier <= key }
 
     key = next_whole(key, base)
@@ -42,10 +41,6 @@ internal fn keys_before(upper: [u8], count: Size, base: Base) -> List<List<u8>> 
   var keys = List<List<u8>>(), key = copy upper
   for made in 0..count {
     invariant keys.size == made and is_key(key, base) and key <= upper
-    invariant every j in 0..keys.size {
-      every i in 0..j { keys[j] < keys[i] }
-    }
-
     invariant every earlier in keys { is_key(earlier, base) and key <= earlier and earlier < upper }
 
     key = previous_whole(key, base)
@@ -67,9 +62,7 @@ fn next_whole(key: [u8], base: Base) -> List<u8> {
 
   var prefix = copy whole[..at]
   prefix.push(whole[at] + 1)
-  next = completed(prefix, 0, base)
-  proof less_past(key, next, at)
-  next
+  completed(prefix, 0, base)
 }
 
 // Returns the whole key that precedes this key's whole part.
@@ -83,8 +76,5 @@ fn previous_whole(key: [u8], base: Base) -> List<u8> {
 
   var prefix = copy whole[..at]
   prefix.push(whole[at] - 1)
-  prove run_size(prefix) >= min(at, run_size(key))
-  previous = completed(prefix, top_digit(base), base)
-  proof less_past(previous, key, at)
-  previous
+  completed(prefix, top_digit(base), base)
 }

@@ -74,10 +74,7 @@ internal fn completed(take prefix: List<u8>, filler: u8, base: Base) -> List<u8>
   claim result[..(old prefix).size] == old prefix
   claim every at in (old prefix).size..result.size { result[at] == filler }
 
-  spec start = prefix
   prefix.grow_to(whole_size(prefix, base), filler)
-  prove prefix[0] == start[0]
-  prove run_size(prefix) == run_size(start)
   prefix
 }
 

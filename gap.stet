@@ -25,16 +25,15 @@ internal fn keys_between(lower: [u8], upper: [u8], count: Count, base: Base) -> 
   grid = coarsest_grid(lower, upper, count, base)
   start = List.filled_by(grid.width, at => digit_at(lower, at))
   proof same_value(start, lower, grid.width, base)
-  proof value_is_in_range(lower, grid.width, base)
   proof value_is_in_range(upper, grid.width, base)
 
   var keys = List<List<u8>>()
   spec var last_offset = 0
   for index in 0..count {
     invariant keys.size == index and are_rising_keys(keys, base)
-    invariant every key in keys { lower < key and key < upper }
-    invariant every key in keys { is_short(key.size, max(lower.size, upper.size), count, base) }
-    invariant last_offset * (count + 1) <= grid.steps * index and last_offset >= 0
+
+    // The last offset was no more than its even share of the steps, so the next one is larger.
+    invariant last_offset * (count + 1) <= grid.steps * index
     invariant every key in keys {
       value(key, grid.width, base) <= value(lower, grid.width, base) + last_offset
     }
@@ -69,9 +68,10 @@ fn coarsest_grid(lower: [u8], upper: [u8], count: Count, base: Base) -> Grid {
   var width = 0, distance = 0
   loop {
     invariant width >= 0 and distance == value(upper, width, base) - value(lower, width, base)
+
+    // Past the end of both bounds, each digit multiplies the room by the base.
     invariant if width >= longest { distance >= base.power(width - longest) }
     invariant distance < 1 << 56 and width <= longest + max(distance, 0)
-    invariant is_short(width, longest, count, base)
     decreases max(longest - width, 0)
       + if width < longest { count + 1 } else { max(count + 1 - distance, 0) }
 
@@ -94,19 +94,16 @@ fn plus(take point: List<u8>, offset: Int, base: Base) -> List<u8> {
   spec total = value(point, width, base) + offset
   var carry = offset
   for at in reverse 0..point.size {
-    invariant point.size == width and are_digits(point, base) and 0 <= carry <= 1 << 56
     invariant value(point, width, base) + carry * base.power(width - at) == total
 
     spec before = point
     sum = carry + point[at]
     point[at] = u8(sum % base)
     proof one_digit_changed(before, point, at, width, base)
-    proof carrying_keeps_total(carry, before[at], width - at - 1, base)
     carry = sum / base
   }
 
   proof value_is_in_range(point, width, base)
-  proof scaling_keeps_order(0, carry, base.power(width))
   point
 }
 

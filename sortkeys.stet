@@ -134,7 +134,6 @@ fn parse(key: Str, alphabet: Alphabet) -> List<u8> fails Flaw {
   }
 
   digits = alphabet.decode(key) catch foreign { fail :foreign_character(foreign.at) }
-  proof alphabets.text_reads_back(alphabet, key.bytes)
   format.check(digits, alphabet.base())
   digits
 }

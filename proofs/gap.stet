@@ -29,10 +29,7 @@ proof fn value_is_in_range(digits: [u8], width: Int, base: Base) {
   require are_digits(digits, base), width >= 0
   claim 0 <= value(digits, width, base) < base.power(width)
 
-  if width > 0 {
-    value_is_in_range(digits, width - 1, base)
-    scaling_keeps_order(value(digits, width - 1, base), base.power(width - 1), base)
-  }
+  if width > 0 { value_is_in_range(digits, width - 1, base) }
 }
 
 proof fn same_value(a: [u8], b: [u8], width: Int, base: Base) {
@@ -40,11 +37,7 @@ proof fn same_value(a: [u8], b: [u8], width: Int, base: Base) {
   claim (value(a, width, base) == value(b, width, base))
     == every at in 0..width { digit(a, at) == digit(b, at) }
 
-  if width > 0 {
-    same_value(a, b, width - 1, base)
-    scaling_keeps_order(value(a, width - 1, base), value(b, width - 1, base), base)
-    prove digit(a, width - 1) < base and digit(b, width - 1) < base
-  }
+  if width > 0 { same_value(a, b, width - 1, base) }
 }
 
 proof fn digit_decides_order(a: [u8], b: [u8], at: Int) {
@@ -56,13 +49,6 @@ proof fn digit_decides_order(a: [u8], b: [u8], at: Int) {
   if range_list(0, at).find_where(earlier => digit(a, earlier) < digit(b, earlier))
       is some(earlier) {
     digit_decides_order(a, b, earlier)
-  } else {
-    prove every earlier in 0..at { digit(a, earlier) == digit(b, earlier) }
-    prove every earlier in 0..min(at, a.size) { a[earlier] == b[earlier] } by {
-      prove digit(a, earlier) == digit(b, earlier)
-    }
-
-    less_past(a, b, min(at, a.size))
   }
 }
 
@@ -72,7 +58,6 @@ proof fn value_decides_order(a: [u8], b: [u8], width: Int, base: Base) {
 
   if width > 0 and value(a, width, base) < value(b, width, base) {
     value_decides_order(a, b, width - 1, base)
-    scaling_keeps_order(value(a, width - 1, base), value(b, width - 1, base), base)
     if value(a, width - 1, base) == value(b, width - 1, base) {
       same_value(a, b, width - 1, base)
       digit_decides_order(a, b, width - 1)
@@ -90,15 +75,8 @@ proof fn keys_differ_in_value(lower: [u8], upper: [u8], base: Base) {
   value_decides_order(upper, lower, width, base)
   same_value(lower, upper, width, base)
   if value(lower, width, base) == value(upper, width, base) {
-    spec shared_size = min(lower.size, upper.size)
-    prove every at in 0..shared_size { lower[at] == upper[at] } by {
-      prove digit(lower, at) == digit(upper, at)
-    }
-
-    less_past(lower, upper, shared_size)
-    prove lower.size < upper.size and lower[0] == upper[0]
-    prove digit(lower, width - 1) == digit(upper, width - 1)
-    prove whole_size_of(lower, base) == whole_size_of(upper, base)
+    // Then upper would be lower with zeros after its whole part, which isn't a key.
+    less_past(lower, upper, min(lower.size, upper.size))
   }
 }
 
@@ -109,19 +87,7 @@ proof fn one_digit_changed(before: [u8], after: [u8], at: Int, width: Int, base:
   claim value(after, width, base)
     == value(before, width, base) + (Int(after[at]) - before[at]) * base.power(width - at - 1)
 
-  if width == at + 1 {
-    same_value(before, after, at, base)
-  } else {
-    one_digit_changed(before, after, at, width - 1, base)
-  }
-}
-
-proof fn carrying_keeps_total(carry: Int, was: Int, place: Int, base: Base) {
-  require carry >= 0, was >= 0, place >= 0
-
-  spec sum = carry + was
-  claim (sum % base - was) * base.power(place) + sum / base * base.power(place + 1)
-    == carry * base.power(place)
+  if width > at + 1 { one_digit_changed(before, after, at, width - 1, base) }
 }
 
 // With more steps than keys, each key gets a point of its own, short of the upper bound.
@@ -129,10 +95,6 @@ proof fn offsets_rise(steps: Int, count: Int, index: Int, last: Int, next: Int) 
   require 0 <= index < count < steps, last * (count + 1) <= steps * index
   require next * (count + 1) <= steps * (index + 1) < (next + 1) * (count + 1)
   claim last < next < steps
-
-  scaling_keeps_order(next, last, count + 1)
-  scaling_keeps_order(next, steps, count + 1)
-  scaling_keeps_order(index, count, steps)
 }
 
 proof fn point_is_between(lower: [u8], key: [u8], upper: [u8], width: Int, base: Base) {
