@@ -92,36 +92,17 @@ pub fn batch(lower: Str?, upper: Str?, count: Count, alphabet: Alphabet = base62
     }
   }
 
-  prove format.are_rising_keys(keys, base)
-  prove every key in keys { is_key(alphabet.spelling_of(key), alphabet) } by {
-    alphabets.digits_read_back(alphabet, key)
-  }
-
-  prove every key in keys {
-    if low is some(from) { alphabet.spelling_of(from) < alphabet.spelling_of(key) }
-  } by {
-    if low is some(from) { alphabets.spelling_keeps_order(alphabet, from, key) }
-  }
-
-  prove every key in keys {
-    if high is some(to) { alphabet.spelling_of(key) < alphabet.spelling_of(to) }
-  } by {
-    if high is some(to) { alphabets.spelling_keeps_order(alphabet, key, to) }
-  }
-
-  prove every j in 0..keys.size {
-    every i in 0..j {
-      alphabet.spelling_of(keys[i]) < alphabet.spelling_of(keys[j])
-    }
-  } by {
-    alphabets.spelling_keeps_order(alphabet, keys[i], keys[j])
-  }
-
+  proof spelling_keeps_rules(keys, low, high, alphabet)
   keys.map(digits => alphabet.encode(digits))
 }
 
 // Fails if a text isn't a key of this alphabet, and says why.
-pub fn check(key: Str, alphabet: Alphabet = base62) fails Flaw { _ = parse(key, alphabet) }
+pub fn check(key: Str, alphabet: Alphabet = base62) fails Flaw {
+  claim never panics
+  claim succeeds == is_key(key.bytes, alphabet)
+
+  _ = parse(key, alphabet)
+}
 
 fn parse_bound(bound: Str?, alphabet: Alphabet) -> List<u8>? fails Flaw {
   parse(try bound, alphabet)
@@ -157,4 +138,45 @@ pub spec fn are_good_bounds(lower: Str?, upper: Str?, alphabet: Alphabet) -> Boo
 
 pub spec fn is_between(key: Str, lower: Str?, upper: Str?) -> Bool {
   (if lower is some(from) { from < key }) and (if upper is some(to) { key < to })
+}
+
+// What's true of a batch's digits is true of its texts.
+proof fn spelling_keeps_rules(
+  keys: [List<u8>],
+  low: List<u8>?,
+  high: List<u8>?,
+  alphabet: Alphabet,
+) {
+  require format.are_rising_keys(keys, alphabet.base())
+  require if low is some(from) {
+    format.is_key(from, alphabet.base()) and every key in keys { from < key }
+  }
+
+  require if high is some(to) {
+    format.is_key(to, alphabet.base()) and every key in keys { key < to }
+  }
+
+  claim every key in keys { is_key(alphabet.spelling_of(key), alphabet) } by {
+    alphabets.digits_read_back(alphabet, key)
+  }
+
+  claim every key in keys {
+    if low is some(from) { alphabet.spelling_of(from) < alphabet.spelling_of(key) }
+  } by {
+    if low is some(from) { alphabets.spelling_keeps_order(alphabet, from, key) }
+  }
+
+  claim every key in keys {
+    if high is some(to) { alphabet.spelling_of(key) < alphabet.spelling_of(to) }
+  } by {
+    if high is some(to) { alphabets.spelling_keeps_order(alphabet, key, to) }
+  }
+
+  claim every j in 0..keys.size {
+    every i in 0..j {
+      alphabet.spelling_of(keys[i]) < alphabet.spelling_of(keys[j])
+    }
+  } by {
+    alphabets.spelling_keeps_order(alphabet, keys[i], keys[j])
+  }
 }
