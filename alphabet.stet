@@ -57,6 +57,7 @@ internal fn Alphabet.decode(self, text: Str) -> List<u8> fails ForeignCharacter 
 }
 
 internal fn Alphabet.encode(self, digits: [u8]) -> Text {
+  require digits.all(digit => digit < @base())
   claim result.bytes == @spelling_of(digits)
 
   var text = ""

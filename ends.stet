@@ -4,7 +4,8 @@
 
 import ./alphabet { Base }
 import ./format {
-  are_rising_keys, completed, is_key, middle_digit, run_size, top_digit, whole_size, whole_size_of,
+  are_rising_keys, completed, is_key, is_valid, middle_digit, run_size, top_digit, whole_size,
+  whole_size_of,
 }
 
 // Returns consecutive whole keys around the middle of the alphabet, where they're shortest.
@@ -17,7 +18,7 @@ internal fn first_keys(count: Size, base: Base) -> List<List<u8>> {
 }
 
 internal fn keys_after(lower: [u8], count: Size, base: Base) -> List<List<u8>> {
-  proved require is_key(lower, base)
+  require is_valid(lower, base)
   claim result.size == count and are_rising_keys(result, base)
   claim every key in result { lower < key }
 
@@ -34,7 +35,7 @@ internal fn keys_after(lower: [u8], count: Size, base: Base) -> List<List<u8>> {
 }
 
 internal fn keys_before(upper: [u8], count: Size, base: Base) -> List<List<u8>> {
-  proved require is_key(upper, base)
+  require is_valid(upper, base)
   claim result.size == count and are_rising_keys(result, base)
   claim every key in result { key < upper }
 
@@ -53,7 +54,7 @@ internal fn keys_before(upper: [u8], count: Size, base: Base) -> List<List<u8>> 
 
 // Returns the whole key that follows this key's whole part.
 fn next_whole(key: [u8], base: Base) -> List<u8> {
-  proved require is_key(key, base)
+  require is_valid(key, base)
   claim is_key(result, base) and key < result
 
   whole = key[..whole_size(key, base)]
@@ -67,7 +68,7 @@ fn next_whole(key: [u8], base: Base) -> List<u8> {
 
 // Returns the whole key that precedes this key's whole part.
 fn previous_whole(key: [u8], base: Base) -> List<u8> {
-  proved require is_key(key, base)
+  require is_valid(key, base)
   claim is_key(result, base) and result < key
 
   whole = key[..whole_size(key, base)]

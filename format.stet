@@ -61,6 +61,13 @@ internal fn check(digits: [u8], base: Base) fails Flaw {
   if digits.size > size and last == 0 { fail :trailing_zero }
 }
 
+internal fn is_valid(digits: [u8], base: Base) -> Bool {
+  claim result == is_key(digits, base)
+
+  check(digits, base) catch _ { return false }
+  digits.all(digit => digit < base)
+}
+
 // Makes a key by padding a prefix with `filler` until its whole part is complete.
 internal fn completed(take prefix: List<u8>, filler: u8, base: Base) -> List<u8> {
   proved require are_digits(prefix, base) and filler < base

@@ -7,7 +7,7 @@
 part proofs/gap
 
 import ./alphabet { Base, are_digits }
-import ./format { are_rising_keys, completed, is_key, run_size, whole_size_of }
+import ./format { are_rising_keys, completed, is_key, is_valid, run_size, whole_size_of }
 
 // The number of keys in a batch. The limit is the most items that a List can hold.
 pub type Count = Int where 0 <= it <= 1 << 48
@@ -17,7 +17,7 @@ pub type Count = Int where 0 <= it <= 1 << 48
 type Grid { width: Size, steps: Int }
 
 internal fn keys_between(lower: [u8], upper: [u8], count: Count, base: Base) -> List<List<u8>> {
-  proved require is_key(lower, base) and is_key(upper, base) and lower < upper
+  require is_valid(lower, base) and is_valid(upper, base) and lower < upper
   claim result.size == count and are_rising_keys(result, base)
   claim every key in result { lower < key and key < upper }
   claim every key in result { is_short(key.size, max(lower.size, upper.size), count, base) }
@@ -55,7 +55,7 @@ internal fn keys_between(lower: [u8], upper: [u8], count: Count, base: Base) -> 
 }
 
 fn coarsest_grid(lower: [u8], upper: [u8], count: Count, base: Base) -> Grid {
-  proved require is_key(lower, base) and is_key(upper, base) and lower < upper
+  require is_valid(lower, base) and is_valid(upper, base) and lower < upper
   claim count < result.steps <= 1 << 56
   claim result.steps == rounded_up(upper, result.width, base) - value(lower, result.width, base)
   claim is_short(result.width, max(lower.size, upper.size), count, base)
