@@ -15,3 +15,5 @@
 ## Other rules
 - A batch of no keys still has its bounds checked.
 - If several things are wrong, the lower bound's flaw is reported first, then the upper bound's, and then their order.
+- With no bounds, a batch is centred on the key that `between` would give.
+- The keys that a request gets mustn't change between versions, since they're stored and writers have to agree.
