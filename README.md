@@ -40,7 +40,7 @@ The first three take an alphabet as an optional last argument. The default is `b
 A key is a whole part, whose first characters give its length, and then a fraction that doesn't end in the alphabet's first character. format.stet has the details. Keys from other fractional-indexing libraries aren't compatible.
 
 ## What's proved
-For every alphabet, pair of bounds and count, as long as memory lasts:
+For every alphabet, pair of bounds and count of zero or more, as long as memory lasts:
 - `between` and `batch` always finish without a panic. They succeed exactly when each bound is a valid key and the lower sorts before the upper, and `check` accepts exactly the valid keys.
 - Every key that they return is valid and strictly within its bounds. So there's always room for another.
 - A batch has exactly `count` keys, in strictly increasing order.

@@ -61,11 +61,7 @@ internal fn Alphabet.encode(self, digits: [u8]) -> Text {
   claim result.bytes == @spelling_of(digits)
 
   var text = ""
-  for at, digit in digits {
-    invariant text.bytes == @spelling_of(digits[..at])
-
-    text.push(@characters[digit])
-  }
+  for digit in digits { text.push(@characters[digit]) }
 
   text
 }
@@ -104,8 +100,5 @@ internal proof fn spelling_keeps_order(alphabet: Alphabet, a: [u8], b: [u8]) {
   require are_digits(a, alphabet.base()), are_digits(b, alphabet.base())
   claim (alphabet.spelling_of(a) < alphabet.spelling_of(b)) == (a < b)
 
-  if a.size > 0 and b.size > 0 and a[0] == b[0] {
-    spelling_keeps_order(alphabet, a[1..], b[1..])
-    prove alphabet.spelling_of(a)[1..] == alphabet.spelling_of(a[1..])
-  }
+  if a.size > 0 and b.size > 0 and a[0] == b[0] { spelling_keeps_order(alphabet, a[1..], b[1..]) }
 }

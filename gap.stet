@@ -44,6 +44,7 @@ internal fn keys_between(lower: [u8], upper: [u8], count: Count, base: Base) -> 
     proof point_is_between(lower, key, upper, grid.width, base)
     proof point_is_short(lower, key, upper, grid.width, count, base)
     prove every earlier in keys { earlier < key } by {
+      // This key is at a higher point of the grid than any so far.
       value_decides_order(earlier, key, grid.width, base)
     }
 

@@ -157,6 +157,7 @@ proof fn spelling_keeps_rules(
   }
 
   claim every key in keys { is_key(alphabet.spelling_of(key), alphabet) } by {
+    // A key's text reads back as the digits that it was made from.
     alphabets.digits_read_back(alphabet, key)
   }
 
@@ -169,6 +170,7 @@ proof fn spelling_keeps_rules(
   claim every key in keys {
     if high is some(to) { alphabet.spelling_of(key) < alphabet.spelling_of(to) }
   } by {
+    // Texts sort as their digits do.
     if high is some(to) { alphabets.spelling_keeps_order(alphabet, key, to) }
   }
 
@@ -177,6 +179,7 @@ proof fn spelling_keeps_rules(
       alphabet.spelling_of(keys[i]) < alphabet.spelling_of(keys[j])
     }
   } by {
+    // The same goes for any two keys of the batch.
     alphabets.spelling_keeps_order(alphabet, keys[i], keys[j])
   }
 }
