@@ -24,8 +24,10 @@ BadAlphabet is Shown {
 // Makes an alphabet of two or more ASCII characters, given in ascending byte order. Any other order
 // is refused rather than sorted, since its author may expect keys to sort in that order.
 pub fn Alphabet.new(characters: Str) -> Alphabet fails BadAlphabet {
+  claim never panics
   claim succeeds == (characters.size >= 2 and is_ascending_ascii(characters.bytes))
   claim if succeeds { result.characters == characters.bytes }
+  claim if fails reason { is_first_mistake(reason, characters.bytes) }
 
   for at, byte in characters.bytes {
     invariant is_ascending_ascii(characters.bytes[..at])
@@ -46,6 +48,7 @@ internal data ForeignCharacter { at: Int }
 internal fn Alphabet.decode(self, text: Str) -> List<u8> fails ForeignCharacter {
   claim succeeds == @covers(text.bytes)
   claim if succeeds { result == @digits_of(text.bytes) }
+  claim if fails foreign { @is_first_foreign(text.bytes, foreign.at) }
 
   var digits = List<u8>()
   for at, byte in text.bytes {
@@ -74,12 +77,25 @@ spec fn is_ascending_ascii(bytes: [u8]) -> Bool {
   }
 }
 
+spec fn is_first_mistake(reason: BadAlphabet, bytes: [u8]) -> Bool {
+  match reason {
+    :too_few_characters => bytes.size < 2
+    :not_ascii(at) => 0 <= at < bytes.size and is_ascending_ascii(bytes[..at]) and bytes[at] >= 128
+    :not_ascending(at) =>
+      0 < at < bytes.size and is_ascending_ascii(bytes[..at]) and bytes[at] <= bytes[at - 1]
+  }
+}
+
 internal spec fn are_digits(digits: [u8], base: Int) -> Bool {
   every digit in digits { digit < base }
 }
 
 internal spec fn Alphabet.covers(self, text: [u8]) -> Bool {
   every byte in text { @characters.has(byte) }
+}
+
+internal spec fn Alphabet.is_first_foreign(self, text: [u8], at: Int) -> Bool {
+  0 <= at < text.size and @covers(text[..at]) and not @characters.has(text[at])
 }
 
 internal spec fn Alphabet.digits_of(self, text: [u8]) -> [u8] {

@@ -54,6 +54,7 @@ internal fn whole_size(digits: [u8], base: Base) -> Int {
 
 internal fn check(digits: [u8], base: Base) fails Flaw {
   claim if are_digits(digits, base) { succeeds == is_key(digits, base) }
+  claim if fails flaw { has_flaw(digits, flaw, base) }
 
   last = digits.last() else fail :empty
   size = whole_size(digits, base)
@@ -92,6 +93,15 @@ internal spec fn is_key(digits: [u8], base: Int) -> Bool {
   are_digits(digits, base)
     and digits.size >= size
     and (digits.size == size or digits[digits.size - 1] != 0)
+}
+
+internal spec fn has_flaw(digits: [u8], flaw: Flaw, base: Int) -> Bool {
+  match flaw {
+    :empty => digits.is_empty()
+    :foreign_character(_) => false
+    :too_short => 0 < digits.size < whole_size_of(digits, base)
+    :trailing_zero => digits.size > whole_size_of(digits, base) and digits[digits.size - 1] == 0
+  }
 }
 
 internal spec fn whole_size_of(digits: [u8], base: Int) -> Int {

@@ -40,6 +40,7 @@ pub fn between(lower: Str?, upper: Str?, alphabet: Alphabet = base62) -> Text fa
   claim never panics
   claim terminates
   claim succeeds == are_good_bounds(lower, upper, alphabet)
+  claim if fails reason { is_first_reason(reason, lower, upper, alphabet) }
   claim if succeeds {
     is_key(result.bytes, alphabet) and is_between(result, lower, upper)
   }
@@ -58,6 +59,7 @@ pub fn batch(lower: Str?, upper: Str?, count: Count, alphabet: Alphabet = base62
   claim never panics
   claim terminates
   claim succeeds == are_good_bounds(lower, upper, alphabet)
+  claim if fails reason { is_first_reason(reason, lower, upper, alphabet) }
   claim if succeeds { result.size == count }
   claim if succeeds {
     every key in result {
@@ -100,6 +102,7 @@ pub fn batch(lower: Str?, upper: Str?, count: Count, alphabet: Alphabet = base62
 pub fn check(key: Str, alphabet: Alphabet = base62) fails Flaw {
   claim never panics
   claim succeeds == is_key(key.bytes, alphabet)
+  claim if fails flaw { has_flaw(key.bytes, flaw, alphabet) }
 
   _ = parse(key, alphabet)
 }
@@ -110,6 +113,7 @@ fn parse_bound(bound: Str?, alphabet: Alphabet) -> List<u8>? fails Flaw {
 
 fn parse(key: Str, alphabet: Alphabet) -> List<u8> fails Flaw {
   claim succeeds == is_key(key.bytes, alphabet)
+  claim if fails flaw { has_flaw(key.bytes, flaw, alphabet) }
   claim if succeeds {
     format.is_key(result, alphabet.base()) and alphabet.spelling_of(result) == key.bytes
   }
@@ -134,6 +138,34 @@ pub spec fn are_good_bounds(lower: Str?, upper: Str?, alphabet: Alphabet) -> Boo
   (if lower is some(from) { is_key(from.bytes, alphabet) })
     and (if upper is some(to) { is_key(to.bytes, alphabet) })
     and (if lower is some(from) and upper is some(to) { from < to })
+}
+
+// Whether this is what's wrong with a text. A foreign character comes before any other flaw.
+pub spec fn has_flaw(text: [u8], flaw: Flaw, alphabet: Alphabet) -> Bool {
+  if flaw is :foreign_character(at) {
+    alphabet.is_first_foreign(text, at)
+  } else {
+    alphabet.covers(text) and format.has_flaw(alphabet.digits_of(text), flaw, alphabet.base())
+  }
+}
+
+// Whether this is the first thing wrong with the bounds: the lower, the upper, and then their
+// order.
+pub spec fn is_first_reason(
+  reason: BadBounds,
+  lower: Str?,
+  upper: Str?,
+  alphabet: Alphabet,
+) -> Bool {
+  is_lower_valid = are_good_bounds(lower, none, alphabet)
+  are_both_valid = is_lower_valid and are_good_bounds(none, upper, alphabet)
+  match reason {
+    :malformed_lower(flaw) => lower is some(from) and has_flaw(from.bytes, flaw, alphabet)
+    :malformed_upper(flaw) =>
+      is_lower_valid and upper is some(to) and has_flaw(to.bytes, flaw, alphabet)
+    :equal => are_both_valid and lower is some(from) and upper is some(to) and from == to
+    :reversed => are_both_valid and lower is some(from) and upper is some(to) and from > to
+  }
 }
 
 pub spec fn is_between(key: Str, lower: Str?, upper: Str?) -> Bool {

@@ -50,8 +50,31 @@ test "bad bounds are refused, even for no keys" {
   expect batch("W0", "-", count) fails :malformed_upper(:foreign_character(0))
 }
 
+test "a bound's flaw is reported before the bounds' order" {
+  expect between("V0", "V0") fails :malformed_lower(:trailing_zero)
+  expect between("X0", "V") fails :malformed_lower(:too_short)
+  expect between("W0", "V0") fails :malformed_upper(:trailing_zero)
+}
+
+test "the first foreign character is reported before any other flaw" {
+  expect check(each("Z--", "V--0")) fails :foreign_character(1)
+}
+
+fn refusal(lower: Str, upper: Str) -> Text {
+  between(lower, upper) catch e { "{e}" }
+}
+
 test "a refusal says which bound is wrong, and why" {
-  message = between("V", "W-") catch e { "{e}" }
-  expect message
+  expect refusal("V", "W-")
     == "the upper bound is malformed: the key's character at byte 1 isn't in the alphabet"
+
+  expect refusal("", "V") == "the lower bound is malformed: the key is empty"
+  expect refusal("W", "V")
+    == "the lower bound is malformed: the key is too short for the way that it begins"
+
+  expect refusal("V", "V0")
+    == "the upper bound is malformed: the key's fraction ends in the alphabet's first character"
+
+  expect refusal("V", "V") == "the bounds are equal, so no key fits between them"
+  expect refusal("W0", "V") == "the lower bound sorts after the upper bound"
 }
