@@ -8,6 +8,10 @@ part proofs/gap
 
 import ./alphabet { Base, are_digits }
 import ./format { are_rising_keys, completed, is_key, is_valid, run_size, whole_size_of }
+import ./numbers {
+  digit_decides_order, ends_by, one_digit_changed, rounded_up, same_value, value,
+  value_decides_order, value_is_in_range, value_of_nothing,
+}
 
 // The number of keys in a batch. The limit is the most items that a List can hold.
 pub type Count = Int where 0 <= it <= 1 << 48

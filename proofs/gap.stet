@@ -1,69 +1,6 @@
-// Ties the order of keys to their values as numbers, for the proofs in gap.stet.
+// The lemmas for the proofs in gap.stet.
 
 part of gap
-
-spec fn digit(digits: [u8], at: Int) -> Int { Int(digits.get(at) else 0) }
-
-// The number that the first `width` digits spell, which is the key's place on that grid, rounded
-// down.
-spec fn value(digits: [u8], width: Int, base: Int) -> Int {
-  if width <= 0 {
-    0
-  } else {
-    value(digits, width - 1, base) * base + digit(digits, width - 1)
-  }
-}
-
-spec fn rounded_up(digits: [u8], width: Int, base: Int) -> Int {
-  value(digits, width, base) + if ends_by(digits, width) { 0 } else { 1 }
-}
-
-// Whether there are only zeros after the first `width` digits.
-spec fn ends_by(digits: [u8], width: Int) -> Bool {
-  every at in 0..digits.size { at < width or digits[at] == 0 }
-}
-
-proof fn value_of_nothing(width: Int, base: Int) { claim value([], width, base) == 0 }
-
-proof fn value_is_in_range(digits: [u8], width: Int, base: Base) {
-  require are_digits(digits, base), width >= 0
-  claim 0 <= value(digits, width, base) < base.power(width)
-
-  if width > 0 { value_is_in_range(digits, width - 1, base) }
-}
-
-proof fn same_value(a: [u8], b: [u8], width: Int, base: Base) {
-  require are_digits(a, base), are_digits(b, base)
-  claim (value(a, width, base) == value(b, width, base))
-    == every at in 0..width { digit(a, at) == digit(b, at) }
-
-  if width > 0 { same_value(a, b, width - 1, base) }
-}
-
-proof fn digit_decides_order(a: [u8], b: [u8], at: Int) {
-  require at >= 0, digit(a, at) < digit(b, at)
-  require every earlier in 0..at { digit(a, earlier) <= digit(b, earlier) }
-  claim a < b
-  decreases at
-
-  if range_list(0, at).find_where(earlier => digit(a, earlier) < digit(b, earlier))
-      is some(earlier) {
-    digit_decides_order(a, b, earlier)
-  }
-}
-
-proof fn value_decides_order(a: [u8], b: [u8], width: Int, base: Base) {
-  require are_digits(a, base), are_digits(b, base)
-  claim if value(a, width, base) < value(b, width, base) { a < b }
-
-  if width > 0 and value(a, width, base) < value(b, width, base) {
-    value_decides_order(a, b, width - 1, base)
-    if value(a, width - 1, base) == value(b, width - 1, base) {
-      same_value(a, b, width - 1, base)
-      digit_decides_order(a, b, width - 1)
-    }
-  }
-}
 
 // This is why there's always room: no key is another key with zeros added.
 proof fn keys_differ_in_value(lower: [u8], upper: [u8], base: Base) {
@@ -78,16 +15,6 @@ proof fn keys_differ_in_value(lower: [u8], upper: [u8], base: Base) {
     // Then upper would be lower with zeros after its whole part, which isn't a key.
     less_past(lower, upper, min(lower.size, upper.size))
   }
-}
-
-proof fn one_digit_changed(before: [u8], after: [u8], at: Int, width: Int, base: Base) {
-  require before.size == after.size, 0 <= at < width <= before.size
-  require are_digits(before, base), are_digits(after, base)
-  require every other in 0..before.size { other == at or before[other] == after[other] }
-  claim value(after, width, base)
-    == value(before, width, base) + (Int(after[at]) - before[at]) * base.power(width - at - 1)
-
-  if width > at + 1 { one_digit_changed(before, after, at, width - 1, base) }
 }
 
 // With more steps than keys, each key gets a point of its own, short of the upper bound.
