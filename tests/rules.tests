@@ -1,5 +1,6 @@
 // Tries the rules in NOTES.md through the public calls alone.
 import sortkeys { Alphabet, batch, between, check }
+import ./helpers { all_keys }
 
 const alphabets: List<Text> = [
   "01",
@@ -22,21 +23,6 @@ fn longest(keys: [Text]) -> Int { keys.map(key => Int(key.size)).max() else 0 }
 // The number of digits that it takes to write a number.
 fn digit_count(number: Int, base: Int) -> Int {
   if number == 0 { 0 } else { 1 + digit_count(number / base, base) }
-}
-
-// Returns every key of up to `size` characters, in order.
-fn all_keys(characters: Str, size: Int) -> List<Text> {
-  alphabet = Alphabet.new(characters)
-  var keys = List<Text>(), texts: List<Text> = [""]
-  for _ in 0..size {
-    texts = texts.flat_map(text => characters.char_list().map(next => "{text}{next}"))
-    for text in texts {
-      check(text, alphabet) catch _ { continue }
-      keys.push(text)
-    }
-  }
-
-  keys.sorted()
 }
 
 test "a batch fits between every two short keys, and is short itself" {
