@@ -25,6 +25,7 @@ internal fn keys_between(lower: [u8], upper: [u8], count: Count, base: Base) -> 
   claim result.size == count and are_rising_keys(result, base)
   claim every key in result { lower < key and key < upper }
   claim every key in result { is_short(key.size, max(lower.size, upper.size), count, base) }
+  claim every index in 0..count { is_at_share(result[index], index, count, lower, upper, base) }
 
   grid = coarsest_grid(lower, upper, count, base)
   start = List.filled_by(grid.width, at => digit_at(lower, at))
@@ -35,6 +36,7 @@ internal fn keys_between(lower: [u8], upper: [u8], count: Count, base: Base) -> 
   spec var last_offset = 0
   for index in 0..count {
     invariant keys.size == index and are_rising_keys(keys, base)
+    invariant every done in 0..index { is_at_share(keys[done], done, count, lower, upper, base) }
 
     // The last offset was no more than its even share of the steps, so the next one is larger.
     invariant last_offset * (count + 1) <= grid.steps * index
@@ -62,7 +64,8 @@ internal fn keys_between(lower: [u8], upper: [u8], count: Count, base: Base) -> 
 fn coarsest_grid(lower: [u8], upper: [u8], count: Count, base: Base) -> Grid {
   require is_valid(lower, base) and is_valid(upper, base) and lower < upper
   claim count < result.steps <= 1 << 56
-  claim result.steps == rounded_up(upper, result.width, base) - value(lower, result.width, base)
+  claim result.width == grid_width(lower, upper, count, base)
+  claim result.steps == steps_between(lower, upper, result.width, base)
   claim is_short(result.width, max(lower.size, upper.size), count, base)
 
   spec longest = max(lower.size, upper.size)
@@ -73,6 +76,8 @@ fn coarsest_grid(lower: [u8], upper: [u8], count: Count, base: Base) -> Grid {
   var width = 0, distance = 0
   loop {
     invariant width >= 0 and distance == value(upper, width, base) - value(lower, width, base)
+    invariant every coarser in 0..width { steps_between(lower, upper, coarser, base) <= count }
+    invariant width <= longest + count + 1
 
     // Past the end of both bounds, each digit multiplies the room by the base.
     invariant if width >= longest { distance >= base.power(width - longest) }
@@ -138,6 +143,35 @@ fn significant_size(digits: [u8]) -> Size {
 
 // A number's digits go on as zeros forever.
 fn digit_at(digits: [u8], at: Int) -> u8 { digits.get(at) else 0 }
+
+// The claims are written in terms of these definitions.
+
+internal spec fn steps_between(lower: [u8], upper: [u8], width: Int, base: Int) -> Int {
+  rounded_up(upper, width, base) - value(lower, width, base)
+}
+
+// The fewest digits with which `count` points lie between the bounds.
+internal spec fn grid_width(lower: [u8], upper: [u8], count: Int, base: Int) -> Int {
+  more_than_enough = max(lower.size, upper.size) + count + 2
+  range_list(0, more_than_enough)
+      .find_where(width => steps_between(lower, upper, width, base) > count)
+    else 0
+}
+
+// Whether the key at this index of a batch lies on the coarsest grid, at its even share of the way
+// from one bound to the other, rounded down.
+internal spec fn is_at_share(
+  key: [u8],
+  index: Int,
+  count: Int,
+  lower: [u8],
+  upper: [u8],
+  base: Int,
+) -> Bool {
+  width = grid_width(lower, upper, count, base)
+  share = steps_between(lower, upper, width, base) * (index + 1) / max(count + 1, 1)
+  ends_by(key, width) and value(key, width, base) == value(lower, width, base) + share
+}
 
 // Whether a key of this size is longer than its longest bound by at most the number of digits that
 // it takes to write `count`.

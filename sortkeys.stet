@@ -49,6 +49,8 @@ pub fn between(lower: Str?, upper: Str?, alphabet: Alphabet = base62) -> Text fa
     result.size <= max(from.size, to.size) + 1
   }
 
+  claim if succeeds { is_placed(result.bytes, 0, 1, lower, upper, alphabet) }
+
   batch(lower, upper, 1, alphabet)[0]
 }
 
@@ -76,6 +78,12 @@ pub fn batch(lower: Str?, upper: Str?, count: Count, alphabet: Alphabet = base62
   claim if succeeds and lower is some(from) and upper is some(to) {
     every key in result {
       gap.is_short(key.size, max(from.size, to.size), count, alphabet.base())
+    }
+  }
+
+  claim if succeeds {
+    every index in 0..count {
+      is_placed(result[index].bytes, index, count, lower, upper, alphabet)
     }
   }
 
@@ -114,6 +122,7 @@ fn parse_bound(bound: Str?, alphabet: Alphabet) -> List<u8>? fails Flaw {
 fn parse(key: Str, alphabet: Alphabet) -> List<u8> fails Flaw {
   claim succeeds == is_key(key.bytes, alphabet)
   claim if fails flaw { has_flaw(key.bytes, flaw, alphabet) }
+  claim if succeeds { result == alphabet.digits_of(key.bytes) }
   claim if succeeds {
     format.is_key(result, alphabet.base()) and alphabet.spelling_of(result) == key.bytes
   }
@@ -172,6 +181,27 @@ pub spec fn is_between(key: Str, lower: Str?, upper: Str?) -> Bool {
   (if lower is some(from) { from < key }) and (if upper is some(to) { key < to })
 }
 
+// Whether a key is where the one at this index of a batch belongs.
+pub spec fn is_placed(
+  key: [u8],
+  index: Int,
+  count: Int,
+  lower: Str?,
+  upper: Str?,
+  alphabet: Alphabet,
+) -> Bool {
+  if lower is some(from) and upper is some(to) {
+    gap.is_at_share(
+      alphabet.digits_of(key),
+      index,
+      count,
+      alphabet.digits_of(from.bytes),
+      alphabet.digits_of(to.bytes),
+      alphabet.base(),
+    )
+  }
+}
+
 // What's true of a batch's digits is true of its texts.
 proof fn spelling_keeps_rules(
   keys: [List<u8>],
@@ -188,7 +218,10 @@ proof fn spelling_keeps_rules(
     format.is_key(to, alphabet.base()) and every key in keys { key < to }
   }
 
-  claim every key in keys { is_key(alphabet.spelling_of(key), alphabet) } by {
+  claim every key in keys {
+    is_key(alphabet.spelling_of(key), alphabet)
+      and alphabet.digits_of(alphabet.spelling_of(key)) == key
+  } by {
     // A key's text reads back as the digits that it was made from.
     alphabets.digits_read_back(alphabet, key)
   }
