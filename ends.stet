@@ -7,13 +7,16 @@ import ./format {
   are_rising_keys, completed, is_key, is_valid, middle_digit, run_size, top_digit, whole_size,
   whole_size_of,
 }
+import ./positions { carry_moves_one_position, is_whole, middle_is_at_zero, position }
 
 // Returns consecutive whole keys around the middle of the alphabet, where they're shortest.
 internal fn first_keys(count: Size, base: Base) -> List<List<u8>> {
   claim result.size == count and are_rising_keys(result, base)
+  claim are_counted_from(result, -((count - 1) / 2), base)
 
   if count == 0 { return [] }
   middle = completed([middle_digit(base)], 0, base)
+  proof middle_is_at_zero(middle, base)
   keys_before(middle, (count - 1) / 2, base) + [middle] + keys_after(middle, count / 2, base)
 }
 
@@ -21,11 +24,14 @@ internal fn keys_after(lower: [u8], count: Size, base: Base) -> List<List<u8>> {
   require is_valid(lower, base)
   claim result.size == count and are_rising_keys(result, base)
   claim every key in result { lower < key }
+  claim are_counted_from(result, position(lower, base) + 1, base)
 
   var keys = List<List<u8>>(), key = copy lower
   for made in 0..count {
     invariant keys.size == made and is_key(key, base) and lower <= key
     invariant every earlier in keys { lower < earlier and earlier <= key }
+    invariant position(key, base) == position(lower, base) + made
+    invariant are_counted_from(keys, position(lower, base) + 1, base)
 
     key = next_whole(key, base)
     keys.push(key)
@@ -38,11 +44,16 @@ internal fn keys_before(upper: [u8], count: Size, base: Base) -> List<List<u8>> 
   require is_valid(upper, base)
   claim result.size == count and are_rising_keys(result, base)
   claim every key in result { key < upper }
+  claim are_counted_from(result, position(upper, base) - count, base)
 
   var keys = List<List<u8>>(), key = copy upper
   for made in 0..count {
     invariant keys.size == made and is_key(key, base) and key <= upper
     invariant every earlier in keys { is_key(earlier, base) and key <= earlier and earlier < upper }
+    invariant position(key, base) == position(upper, base) - made
+    invariant every at in 0..made {
+      is_whole(keys[at], base) and position(keys[at], base) == position(upper, base) - 1 - at
+    }
 
     key = previous_whole(key, base)
     keys.push(key)
@@ -55,7 +66,8 @@ internal fn keys_before(upper: [u8], count: Size, base: Base) -> List<List<u8>> 
 // Returns the whole key that follows this key's whole part.
 fn next_whole(key: [u8], base: Base) -> List<u8> {
   require is_valid(key, base)
-  claim is_key(result, base) and key < result
+  claim is_whole(result, base) and key < result
+  claim position(result, base) == position(key, base) + 1
 
   whole = key[..whole_size(key, base)]
   at = whole.find_last_where(digit => digit != top_digit(base))
@@ -63,13 +75,16 @@ fn next_whole(key: [u8], base: Base) -> List<u8> {
 
   var prefix = copy whole[..at]
   prefix.push(whole[at] + 1)
-  completed(prefix, 0, base)
+  next = completed(prefix, 0, base)
+  proof carry_moves_one_position(key, next, at, base)
+  next
 }
 
 // Returns the whole key that precedes this key's whole part.
 fn previous_whole(key: [u8], base: Base) -> List<u8> {
   require is_valid(key, base)
-  claim is_key(result, base) and result < key
+  claim is_whole(result, base) and result < key
+  claim position(result, base) == position(key, base) - 1
 
   whole = key[..whole_size(key, base)]
   at = whole.find_last_where(digit => digit != 0)
@@ -77,5 +92,14 @@ fn previous_whole(key: [u8], base: Base) -> List<u8> {
 
   var prefix = copy whole[..at]
   prefix.push(whole[at] - 1)
-  completed(prefix, top_digit(base), base)
+  previous = completed(prefix, top_digit(base), base)
+  proof carry_moves_one_position(previous, key, at, base)
+  previous
+}
+
+// Whether these are the whole keys at consecutive positions, beginning with `first`.
+internal spec fn are_counted_from(keys: [List<u8>], first: Int, base: Int) -> Bool {
+  every at in 0..keys.size {
+    is_whole(keys[at], base) and position(keys[at], base) == first + at
+  }
 }

@@ -8,6 +8,7 @@ import ./alphabet as alphabets
 import ./ends
 import ./format
 import ./gap
+import ./positions
 
 pub type Alphabet = alphabets.Alphabet
 pub type BadAlphabet = alphabets.BadAlphabet
@@ -181,7 +182,8 @@ pub spec fn is_between(key: Str, lower: Str?, upper: Str?) -> Bool {
   (if lower is some(from) { from < key }) and (if upper is some(to) { key < to })
 }
 
-// Whether a key is where the one at this index of a batch belongs.
+// Whether a key is where the one at this index of a batch belongs: at its even share of a gap, or
+// else among consecutive whole keys that adjoin the bound's whole part or surround the middle.
 pub spec fn is_placed(
   key: [u8],
   index: Int,
@@ -190,16 +192,26 @@ pub spec fn is_placed(
   upper: Str?,
   alphabet: Alphabet,
 ) -> Bool {
+  digits = alphabet.digits_of(key)
+  base = alphabet.base()
   if lower is some(from) and upper is some(to) {
-    gap.is_at_share(
-      alphabet.digits_of(key),
-      index,
-      count,
-      alphabet.digits_of(from.bytes),
-      alphabet.digits_of(to.bytes),
-      alphabet.base(),
-    )
+    low = alphabet.digits_of(from.bytes)
+    high = alphabet.digits_of(to.bytes)
+    return gap.is_at_share(digits, index, count, low, high, base)
   }
+
+  first = match (lower, upper) {
+    (some(from), _) => position(from.bytes, alphabet) + 1
+    (none, some(to)) => position(to.bytes, alphabet) - count
+    (none, none) => -((count - 1) / 2)
+  }
+
+  positions.is_whole(digits, base) and position(key, alphabet) == first + index
+}
+
+// How many whole parts a key's own is above the middle one. positions.stet numbers them.
+pub spec fn position(key: [u8], alphabet: Alphabet) -> Int {
+  positions.position(alphabet.digits_of(key), alphabet.base())
 }
 
 // What's true of a batch's digits is true of its texts.

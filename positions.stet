@@ -1,0 +1,62 @@
+// Numbers the whole parts in order, with the middle one at 0. Only claims and proofs use this.
+//
+// The whole parts that have the same first digit and the same size form a tier. In base 10,
+//
+//     tier          -1          0      1           2             4
+//     whole parts   40 to 49    5      60 to 69    700 to 799    9000000 to 9899999
+//     positions     -10 to -1   0      1 to 10     11 to 110     1111 to 901110
+
+part proofs/positions
+
+import ./alphabet { Base, are_digits }
+import ./format { is_key, run_size, whole_size_of }
+import ./numbers { digit, same_value, value, value_decides_order, value_is_in_range }
+
+// The position of a key's whole part.
+internal spec fn position(key: [u8], base: Int) -> Int {
+  tier_start(tier_of(key, base), base) + place_in_tier(key, base)
+}
+
+internal spec fn is_whole(digits: [u8], base: Int) -> Bool {
+  is_key(digits, base) and digits.size == whole_size_of(digits, base)
+}
+
+spec fn tier_of(key: [u8], base: Int) -> Int {
+  head = digit(key, 0)
+  repeats = lead_size(key, base) - 1
+  if head == 0 { head - base / 2 - repeats } else { head - base / 2 + repeats }
+}
+
+// How many digits at the start of a key give its tier. The rest of its whole part count within it.
+spec fn lead_size(key: [u8], base: Int) -> Int {
+  if digit(key, 0) == 0 or digit(key, 0) == base - 1 { run_size(key) } else { min(1, key.size) }
+}
+
+spec fn place_in_tier(key: [u8], base: Int) -> Int {
+  lead = lead_size(key, base)
+  width = whole_size_of(key, base) - lead
+
+  // The digit after a run of zeros starts at 1.
+  value(key[lead..], width, base) - if digit(key, 0) == 0 { base.power(width - 1) } else { 0 }
+}
+
+// How many whole parts a tier has. After a run of outermost digits, the next has one choice fewer.
+spec fn tier_count(tier: Int, base: Int) -> Int {
+  if -(base / 2) < tier < (base - 1) / 2 {
+    base.power(max(tier, -tier))
+  } else {
+    (base - 1) * base.power(max(tier, -tier) + 1)
+  }
+}
+
+spec fn tier_start(tier: Int, base: Int) -> Int {
+  decreases max(tier, -tier)
+
+  if tier > 0 {
+    tier_start(tier - 1, base) + tier_count(tier - 1, base)
+  } else if tier < 0 {
+    tier_start(tier + 1, base) - tier_count(tier, base)
+  } else {
+    0
+  }
+}

@@ -1,0 +1,100 @@
+// The lemmas about positions.
+
+part of positions
+
+// Whether one whole part is another plus one, where the carry stops at this digit.
+internal spec fn is_carried(from: [u8], to: [u8], at: Int, base: Int) -> Bool {
+  0 <= at < min(whole_size_of(from, base), whole_size_of(to, base))
+    and digit(to, at) == digit(from, at) + 1
+    and (every i in 0..at { digit(from, i) == digit(to, i) })
+    and (every i in at + 1..whole_size_of(from, base) { digit(from, i) == base - 1 })
+    and (every i in at + 1..whole_size_of(to, base) { digit(to, i) == 0 })
+}
+
+proof fn zeros_multiply(digits: [u8], from: Int, to: Int, base: Base) {
+  require 0 <= from <= to, every at in from..to { digit(digits, at) == 0 }
+  claim value(digits, to, base) == value(digits, from, base) * base.power(to - from)
+
+  if to > from { zeros_multiply(digits, from, to - 1, base) }
+}
+
+proof fn top_digits_fall_one_short(digits: [u8], from: Int, to: Int, base: Base) {
+  require 0 <= from <= to, every at in from..to { digit(digits, at) == base - 1 }
+  claim value(digits, to, base) + 1 == (value(digits, from, base) + 1) * base.power(to - from)
+
+  if to > from { top_digits_fall_one_short(digits, from, to - 1, base) }
+}
+
+proof fn carry_adds_one(from: [u8], to: [u8], at: Int, width: Int, base: Base) {
+  require are_digits(from, base), are_digits(to, base), 0 <= at < width
+  require digit(to, at) == digit(from, at) + 1, every i in 0..at { digit(from, i) == digit(to, i) }
+  require every i in at + 1..width { digit(from, i) == base - 1 and digit(to, i) == 0 }
+  claim value(to, width, base) == value(from, width, base) + 1
+
+  if width > at + 1 {
+    carry_adds_one(from, to, at, width - 1, base)
+  } else {
+    same_value(from, to, at, base)
+  }
+}
+
+proof fn is_last_of_tier(key: [u8], base: Base) {
+  require is_key(key, base)
+
+  spec lead = lead_size(key, base)
+  spec width = whole_size_of(key, base) - lead
+
+  require width == 0 or digit(key, lead) == if key[0] == base - 1 { base - 2 } else { base - 1 }
+  require every i in lead + 1..lead + width { digit(key, i) == base - 1 }
+
+  claim place_in_tier(key, base) == tier_count(tier_of(key, base), base) - 1
+
+  if width > 0 {
+    top_digits_fall_one_short(key[lead..], 1, width, base)
+    prove value(key[lead..], 1, base) == digit(key, lead)
+  }
+}
+
+proof fn is_first_of_tier(key: [u8], base: Base) {
+  require is_key(key, base)
+
+  spec lead = lead_size(key, base)
+  spec width = whole_size_of(key, base) - lead
+
+  require width == 0 or digit(key, lead) == if key[0] == 0 { 1 } else { 0 }
+  require every i in lead + 1..lead + width { digit(key, i) == 0 }
+
+  claim place_in_tier(key, base) == 0
+
+  if width > 0 {
+    zeros_multiply(key[lead..], 1, width, base)
+    prove value(key[lead..], 1, base) == digit(key, lead)
+  }
+}
+
+internal proof fn carry_moves_one_position(from: [u8], to: [u8], at: Int, base: Base) {
+  require is_key(from, base), is_key(to, base), is_carried(from, to, at, base)
+  claim position(to, base) == position(from, base) + 1
+
+  spec lead = lead_size(from, base)
+  if at >= lead and at >= lead_size(to, base) {
+    prove lead_size(to, base) == lead and from[0] == to[0]
+    prove whole_size_of(to, base) == whole_size_of(from, base)
+    carry_adds_one(from[lead..], to[lead..], at - lead, whole_size_of(from, base) - lead, base)
+  } else {
+    prove lead == max(at + (if from[0] == base - 1 { 0 } else { 1 }), 1)
+    prove lead_size(to, base) == max(at + (if to[0] == 0 { 0 } else { 1 }), 1)
+    prove tier_of(to, base) == tier_of(from, base) + 1
+    is_last_of_tier(from, base)
+    is_first_of_tier(to, base)
+  }
+}
+
+internal proof fn middle_is_at_zero(key: [u8], base: Base) {
+  require is_key(key, base), key[0] == base / 2, every at in 1..key.size { key[at] == 0 }
+  claim position(key, base) == 0
+
+  prove lead_size(key, base) == 1
+
+  is_first_of_tier(key, base)
+}
