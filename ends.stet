@@ -7,12 +7,18 @@ import ./format {
   are_rising_keys, completed, is_key, is_valid, middle_digit, run_size, top_digit, whole_size,
   whole_size_of,
 }
-import ./positions { carry_moves_one_position, is_whole, middle_is_at_zero, position }
+import ./positions {
+  carry_moves_one_position, is_short_near_bound, is_short_near_middle, is_whole, middle_is_at_zero,
+  position, size_limit,
+}
 
 // Returns consecutive whole keys around the middle of the alphabet, where they're shortest.
 internal fn first_keys(count: Size, base: Base) -> List<List<u8>> {
   claim result.size == count and are_rising_keys(result, base)
   claim are_counted_from(result, -((count - 1) / 2), base)
+  claim every key in result { key.size <= size_limit(0, count, base) } by {
+    is_short_near_middle(key, count, base)
+  }
 
   if count == 0 { return [] }
   middle = completed([middle_digit(base)], 0, base)
@@ -25,6 +31,9 @@ internal fn keys_after(lower: [u8], count: Size, base: Base) -> List<List<u8>> {
   claim result.size == count and are_rising_keys(result, base)
   claim every key in result { lower < key }
   claim are_counted_from(result, position(lower, base) + 1, base)
+  claim every key in result { key.size <= size_limit(lower.size, count, base) } by {
+    is_short_near_bound(key, lower, count, base)
+  }
 
   var keys = List<List<u8>>(), key = copy lower
   for made in 0..count {
@@ -45,6 +54,9 @@ internal fn keys_before(upper: [u8], count: Size, base: Base) -> List<List<u8>> 
   claim result.size == count and are_rising_keys(result, base)
   claim every key in result { key < upper }
   claim are_counted_from(result, position(upper, base) - count, base)
+  claim every key in result { key.size <= size_limit(upper.size, count, base) } by {
+    is_short_near_bound(key, upper, count, base)
+  }
 
   var keys = List<List<u8>>(), key = copy upper
   for made in 0..count {

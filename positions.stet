@@ -21,6 +21,24 @@ internal spec fn is_whole(digits: [u8], base: Int) -> Bool {
   is_key(digits, base) and digits.size == whole_size_of(digits, base)
 }
 
+// The longest that a key gets within `count` positions of a bound of this size. With no bound, the
+// size is 0 and positions count from the middle. Whole parts grow by one digit at a time until they
+// reach the ends of the alphabet, then once by three, and from there on by two.
+internal spec fn size_limit(bound_size: Int, count: Int, base: Int) -> Int {
+  digits = digit_count(count, base)
+  longer = max(bound_size, digits)
+  if longer < (base - 1) / 2 { longer + 1 } else { max(bound_size, 2 * digits) + 3 }
+}
+
+// The number of digits that it takes to write a number.
+internal spec fn digit_count(number: Int, base: Int) -> Int {
+  claim result >= 0
+  claim if base >= 2 { number < base.power(result) }
+  decreases number
+
+  if number <= 0 or base < 2 { 0 } else { 1 + digit_count(number / base, base) }
+}
+
 spec fn tier_of(key: [u8], base: Int) -> Int {
   head = digit(key, 0)
   repeats = lead_size(key, base) - 1

@@ -50,6 +50,10 @@ pub fn between(lower: Str?, upper: Str?, alphabet: Alphabet = base62) -> Text fa
     result.size <= max(from.size, to.size) + 1
   }
 
+  claim if succeeds and (lower is none or upper is none) {
+    result.size <= end_size_limit(lower else upper, 1, alphabet)
+  }
+
   claim if succeeds { is_placed(result.bytes, 0, 1, lower, upper, alphabet) }
 
   batch(lower, upper, 1, alphabet)[0]
@@ -79,6 +83,12 @@ pub fn batch(lower: Str?, upper: Str?, count: Count, alphabet: Alphabet = base62
   claim if succeeds and lower is some(from) and upper is some(to) {
     every key in result {
       gap.is_short(key.size, max(from.size, to.size), count, alphabet.base())
+    }
+  }
+
+  claim if succeeds and (lower is none or upper is none) {
+    every key in result {
+      key.size <= end_size_limit(lower else upper, count, alphabet)
     }
   }
 
@@ -207,6 +217,11 @@ pub spec fn is_placed(
   }
 
   positions.is_whole(digits, base) and position(key, alphabet) == first + index
+}
+
+// The longest that any of `count` keys gets, when they're counted from this bound or from none.
+pub spec fn end_size_limit(bound: Str?, count: Int, alphabet: Alphabet) -> Int {
+  positions.size_limit(if bound is some(key) { key.size } else { 0 }, count, alphabet.base())
 }
 
 // How many whole parts a key's own is above the middle one. positions.stet numbers them.

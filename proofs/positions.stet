@@ -98,3 +98,83 @@ internal proof fn middle_is_at_zero(key: [u8], base: Base) {
 
   is_first_of_tier(key, base)
 }
+
+proof fn position_is_in_tier(key: [u8], base: Base) {
+  require is_key(key, base)
+
+  spec tier = tier_of(key, base)
+
+  claim tier_start(tier, base) <= position(key, base) < tier_start(tier + 1, base)
+
+  spec lead = lead_size(key, base)
+  spec width = whole_size_of(key, base) - lead
+  if width > 0 {
+    prove value(key[lead..], 1, base) == digit(key, lead)
+    first_digits_bound_value(key[lead..], 1, width, base)
+  }
+
+  prove 0 <= place_in_tier(key, base) < tier_count(tier, base)
+}
+
+proof fn first_digits_bound_value(digits: [u8], first: Int, width: Int, base: Base) {
+  require are_digits(digits, base), 0 <= first <= width
+  claim value(digits, first, base) * base.power(width - first) <= value(digits, width, base)
+  claim value(digits, width, base) < (value(digits, first, base) + 1) * base.power(width - first)
+
+  if width > first { first_digits_bound_value(digits, first, width - 1, base) }
+}
+
+proof fn tiers_start_in_order(low: Int, high: Int, base: Base) {
+  require low <= high
+  claim tier_start(low, base) <= tier_start(high, base)
+  decreases high - low
+
+  if low < high { tiers_start_in_order(low, high - 1, base) }
+}
+
+// This is why keys stay short: it takes exponentially many steps to get across a tier.
+proof fn crossing_takes_many_steps(tier: Int, count: Int, base: Base) {
+  require tier_start(tier + 1, base) - tier_start(tier, base) <= count
+  claim max(tier, -tier) < digit_count(count, base)
+
+  prove base.power(max(tier, -tier)) <= tier_count(tier, base)
+
+  power_grows_with_exponent(base, digit_count(count, base), max(tier, -tier))
+}
+
+internal proof fn is_short_near_bound(key: [u8], bound: [u8], count: Int, base: Base) {
+  require is_whole(key, base), is_key(bound, base)
+  require -count <= position(key, base) - position(bound, base) <= count
+  claim key.size <= size_limit(bound.size, count, base)
+
+  spec tier = tier_of(key, base)
+  spec start = tier_of(bound, base)
+  position_is_in_tier(key, base)
+  position_is_in_tier(bound, base)
+  if tier > 0 and start < tier - 1 {
+    tiers_start_in_order(start + 1, tier - 1, base)
+    crossing_takes_many_steps(tier - 1, count, base)
+  }
+
+  if tier < 0 and start > tier + 1 {
+    tiers_start_in_order(tier + 2, start, base)
+    crossing_takes_many_steps(tier + 1, count, base)
+  }
+}
+
+internal proof fn is_short_near_middle(key: [u8], count: Int, base: Base) {
+  require is_whole(key, base), -count <= position(key, base) <= count
+  claim key.size <= size_limit(0, count, base)
+
+  spec tier = tier_of(key, base)
+  position_is_in_tier(key, base)
+  if tier > 0 {
+    tiers_start_in_order(0, tier - 1, base)
+    crossing_takes_many_steps(tier - 1, count, base)
+  }
+
+  if tier < -1 {
+    tiers_start_in_order(tier + 2, 0, base)
+    crossing_takes_many_steps(tier + 1, count, base)
+  }
+}
