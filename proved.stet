@@ -1,7 +1,11 @@
 // Rules about several calls. This file is only here for its proofs, and users can't import it.
 
+import ./alphabet as alphabets
+import ./gap
 import ./positions
-import ./sortkeys { Alphabet, base62, between, end_size_limit, is_key, position }
+import ./sortkeys {
+  Alphabet, base62, between, end_size_limit, is_key, is_placed, is_whole, position,
+}
 
 pub type Side = front | back
 
@@ -32,9 +36,50 @@ pub fn grow_at_ends(start: Str, sides: [Side], alphabet: Alphabet) -> (Text, Tex
 // The figure that README.md gives, which also shows that the limit isn't loose.
 pub proof fn a_million_take_five_characters() { claim end_size_limit("V", 1_000_000, base62) == 5 }
 
+// `between` and `batch` claim `is_placed`, and it leaves them no choice. So a version that gave
+// other keys for any request couldn't keep that claim.
+pub proof fn only_one_key_is_placed(
+  a: [u8],
+  b: [u8],
+  index: Int,
+  count: Int,
+  lower: Str?,
+  upper: Str?,
+  alphabet: Alphabet,
+) {
+  require is_key(a, alphabet), is_placed(a, index, count, lower, upper, alphabet)
+  require is_key(b, alphabet), is_placed(b, index, count, lower, upper, alphabet)
+  claim a == b
+
+  spec base = alphabet.base()
+  spec one = alphabet.digits_of(a)
+  spec other = alphabet.digits_of(b)
+  if lower is some(from) and upper is some(to) {
+    spec width =
+      gap.grid_width(alphabet.digits_of(from.bytes), alphabet.digits_of(to.bytes), count, base)
+    gap.one_key_has_a_value(one, other, width, base)
+  } else {
+    if one < other { positions.positions_follow_order(one, other, base) }
+    if other < one { positions.positions_follow_order(other, one, base) }
+  }
+
+  prove alphabet.spelling_of(one) == a and alphabet.spelling_of(other) == b
+}
+
+// Whole keys sort as their positions do, so keys at consecutive positions skip none.
+pub proof fn whole_keys_sort_by_position(a: [u8], b: [u8], alphabet: Alphabet) {
+  require is_whole(a, alphabet), is_whole(b, alphabet), a < b
+  claim position(a, alphabet) < position(b, alphabet)
+
+  alphabets.spelling_keeps_order(alphabet, alphabet.digits_of(a), alphabet.digits_of(b))
+  prove alphabet.spelling_of(alphabet.digits_of(a)) == a
+  prove alphabet.spelling_of(alphabet.digits_of(b)) == b
+  positions.positions_follow_order(alphabet.digits_of(a), alphabet.digits_of(b), alphabet.base())
+}
+
 spec fn is_near(key: Str, start: Str, steps: Int, alphabet: Alphabet) -> Bool {
   is_key(key.bytes, alphabet)
-    and (key == start or positions.is_whole(alphabet.digits_of(key.bytes), alphabet.base()))
+    and (key == start or is_whole(key.bytes, alphabet))
     and -steps <= position(key.bytes, alphabet) - position(start.bytes, alphabet) <= steps
 }
 

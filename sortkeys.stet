@@ -154,6 +154,11 @@ pub spec fn is_key(text: [u8], alphabet: Alphabet) -> Bool {
   alphabet.covers(text) and format.is_key(alphabet.digits_of(text), alphabet.base())
 }
 
+// Whether a text is a valid key that has no fraction.
+pub spec fn is_whole(text: [u8], alphabet: Alphabet) -> Bool {
+  alphabet.covers(text) and positions.is_whole(alphabet.digits_of(text), alphabet.base())
+}
+
 pub spec fn are_good_bounds(lower: Str?, upper: Str?, alphabet: Alphabet) -> Bool {
   (if lower is some(from) { is_key(from.bytes, alphabet) })
     and (if upper is some(to) { is_key(to.bytes, alphabet) })
@@ -202,12 +207,10 @@ pub spec fn is_placed(
   upper: Str?,
   alphabet: Alphabet,
 ) -> Bool {
-  digits = alphabet.digits_of(key)
-  base = alphabet.base()
   if lower is some(from) and upper is some(to) {
     low = alphabet.digits_of(from.bytes)
     high = alphabet.digits_of(to.bytes)
-    return gap.is_at_share(digits, index, count, low, high, base)
+    return gap.is_at_share(alphabet.digits_of(key), index, count, low, high, alphabet.base())
   }
 
   first = match (lower, upper) {
@@ -216,7 +219,7 @@ pub spec fn is_placed(
     (none, none) => -((count - 1) / 2)
   }
 
-  positions.is_whole(digits, base) and position(key, alphabet) == first + index
+  is_whole(key, alphabet) and position(key, alphabet) == first + index
 }
 
 // The longest that any of `count` keys gets, when they're counted from this bound or from none.

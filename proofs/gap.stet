@@ -17,6 +17,17 @@ proof fn keys_differ_in_value(lower: [u8], upper: [u8], base: Base) {
   }
 }
 
+internal proof fn one_key_has_a_value(a: [u8], b: [u8], width: Int, base: Base) {
+  require is_key(a, base), is_key(b, base), width >= 0, ends_by(a, width), ends_by(b, width)
+  require value(a, width, base) == value(b, width, base)
+  claim a == b
+
+  same_value(a, b, width, base)
+  same_value(a, b, max(a.size, b.size), base)
+  if a < b { keys_differ_in_value(a, b, base) }
+  if b < a { keys_differ_in_value(b, a, base) }
+}
+
 // With more steps than keys, each key gets a point of its own, short of the upper bound.
 proof fn offsets_rise(steps: Int, count: Int, index: Int, last: Int, next: Int) {
   require 0 <= index < count < steps, last * (count + 1) <= steps * index

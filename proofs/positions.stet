@@ -178,3 +178,29 @@ internal proof fn is_short_near_middle(key: [u8], count: Int, base: Base) {
     crossing_takes_many_steps(tier + 1, count, base)
   }
 }
+
+proof fn tiers_follow_order(a: [u8], b: [u8], base: Base) {
+  require is_key(a, base), is_key(b, base), a < b
+  claim tier_of(a, base) <= tier_of(b, base)
+
+  less_past(a, b, 0)
+  if a[0] == b[0] and run_size(a) != run_size(b) { less_past(a, b, min(run_size(a), run_size(b))) }
+}
+
+internal proof fn positions_follow_order(a: [u8], b: [u8], base: Base) {
+  require is_whole(a, base), is_whole(b, base), a < b
+  claim position(a, base) < position(b, base)
+
+  tiers_follow_order(a, b, base)
+  if tier_of(a, base) < tier_of(b, base) {
+    position_is_in_tier(a, base)
+    position_is_in_tier(b, base)
+    tiers_start_in_order(tier_of(a, base) + 1, tier_of(b, base), base)
+  } else {
+    spec lead = lead_size(a, base)
+    prove a[0] == b[0] and lead_size(b, base) == lead and a.size == b.size
+    less_past(a, b, lead)
+    value_decides_order(b[lead..], a[lead..], a.size - lead, base)
+    same_value(a[lead..], b[lead..], a.size - lead, base)
+  }
+}

@@ -101,6 +101,26 @@ test "appending and prepending keep keys short" {
   expect batch(middle, none, 10_000, alphabet).last() == last
 }
 
+test "counting from any short key goes through the whole keys, and skips none" {
+  (characters, size) = each(("01", 9), ("abc", 6), ("0123", 6), ("01234", 5))
+  alphabet = Alphabet.new(characters)
+
+  // A whole key sorts just before the keys that add a fraction to it.
+  var wholes = List<Text>(), bounds = List<(Int, Text)>()
+  for key in all_keys(characters, size) {
+    if wholes.is_empty() or not key.starts_with(wholes[wholes.size - 1]) { wholes.push(key) }
+    bounds.push((wholes.size - 1, key))
+  }
+
+  expect wholes.size > 20
+  for (at, bound) in bounds {
+    after = wholes[at + 1..].first_items(3)
+    before = wholes[..at].last_items(3)
+    expect batch(bound, none, after.size, alphabet) == after
+    expect batch(none, bound, before.size, alphabet) == before
+  }
+}
+
 test "a batch at an end adds little to a bound that's already far out" {
   alphabet = Alphabet.new("abc")
   top = "c".repeat(500) + "b" + "c".repeat(501)
