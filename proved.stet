@@ -16,10 +16,22 @@ pub fn grow_at_ends(start: Str, sides: [Side], alphabet: Alphabet) -> (Text, Tex
     succeeds and max(result.0.size, result.1.size) <= end_size_limit(start, sides.size, alphabet)
   }
 
+  spec from = position(start.bytes, alphabet)
+  claim if is_key(start.bytes, alphabet) {
+    succeeds
+      and position(result.0.bytes, alphabet) == from - sides.count_of(:front)
+      and position(result.1.bytes, alphabet) == from + sides.count_of(:back)
+  }
+
   var first: Text = start, last: Text = start
   for done, side in sides {
     invariant if is_key(start.bytes, alphabet) {
       is_near(first, start, done, alphabet) and is_near(last, start, done, alphabet)
+    }
+
+    invariant if is_key(start.bytes, alphabet) {
+      position(first.bytes, alphabet) == from - sides[..done].count_of(:front)
+        and position(last.bytes, alphabet) == from + sides[..done].count_of(:back)
     }
 
     match side {

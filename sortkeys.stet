@@ -37,7 +37,8 @@ pub const base36: Alphabet = known("0123456789abcdefghijklmnopqrstuvwxyz")
 
 // Returns a key that sorts strictly between two neighbours. Pass none for a side that has no
 // neighbour.
-pub fn between(lower: Str?, upper: Str?, alphabet: Alphabet = base62) -> Text fails BadBounds {
+pub fn between(lower: Str?, upper: Str?, alphabet: Alphabet = base62) -> Text fails BadBounds
+    uses nothing {
   claim never panics
   claim terminates
   claim succeeds == are_good_bounds(lower, upper, alphabet)
@@ -62,7 +63,7 @@ pub fn between(lower: Str?, upper: Str?, alphabet: Alphabet = base62) -> Text fa
 // Returns `count` keys in increasing order, all strictly between two neighbours. Pass none for a
 // side that has no neighbour. In a gap, these are far shorter than keys made one after another.
 pub fn batch(lower: Str?, upper: Str?, count: Count, alphabet: Alphabet = base62) -> List<Text>
-    fails BadBounds {
+    fails BadBounds uses nothing {
   claim never panics
   claim terminates
   claim succeeds == are_good_bounds(lower, upper, alphabet)
@@ -118,7 +119,7 @@ pub fn batch(lower: Str?, upper: Str?, count: Count, alphabet: Alphabet = base62
 }
 
 // Fails if a text isn't a key of this alphabet, and says why.
-pub fn check(key: Str, alphabet: Alphabet = base62) fails Flaw {
+pub fn check(key: Str, alphabet: Alphabet = base62) fails Flaw uses nothing {
   claim never panics
   claim succeeds == is_key(key.bytes, alphabet)
   claim if fails flaw { has_flaw(key.bytes, flaw, alphabet) }
