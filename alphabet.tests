@@ -9,6 +9,17 @@ test "an alphabet has to be ASCII, in byte order, with no repeats" {
   expect Alphabet.new("abbc") fails :not_ascending(2)
 }
 
+fn refusal(characters: Str) -> Text {
+  _ = Alphabet.new(characters) catch e { return "{e}" }
+  "accepted"
+}
+
+test "a refused alphabet's message says what's wrong, and where" {
+  expect refusal("a") == "an alphabet needs at least two characters"
+  expect refusal("aé") == "the alphabet's character at byte 1 isn't ASCII"
+  expect refusal("acb") == "the alphabet's character at byte 2 is repeated or out of byte order"
+}
+
 test "all of ASCII is an alphabet" {
   all = List.filled_by(128, at => u8(at)).into_text() else panic("ASCII is text")
   expect Alphabet.new(all).base() == 128
