@@ -30,6 +30,7 @@ pub fn Alphabet.new(characters: Str) -> Alphabet fails BadAlphabet {
   claim if fails reason { is_first_mistake(reason, characters.bytes) }
 
   for at, byte in characters.bytes {
+    // Everything so far is fine, so a mistake here is the first.
     invariant is_ascending_ascii(characters.bytes[..at])
     invariant at == 0 or characters[at - 1] >= at - 1
 

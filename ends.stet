@@ -40,7 +40,6 @@ internal fn keys_after(lower: [u8], count: Size, base: Base) -> List<List<u8>> {
     invariant keys.size == made and is_key(key, base) and lower <= key
     invariant every earlier in keys { lower < earlier and earlier <= key }
     invariant position(key, base) == position(lower, base) + made
-    invariant are_counted_from(keys, position(lower, base) + 1, base)
 
     key = next_whole(key, base)
     keys.push(key)
@@ -63,9 +62,6 @@ internal fn keys_before(upper: [u8], count: Size, base: Base) -> List<List<u8>> 
     invariant keys.size == made and is_key(key, base) and key <= upper
     invariant every earlier in keys { is_key(earlier, base) and key <= earlier and earlier < upper }
     invariant position(key, base) == position(upper, base) - made
-    invariant every at in 0..made {
-      is_whole(keys[at], base) and position(keys[at], base) == position(upper, base) - 1 - at
-    }
 
     key = previous_whole(key, base)
     keys.push(key)

@@ -29,11 +29,6 @@ pub fn grow_at_ends(start: Str, sides: [Side], alphabet: Alphabet) -> (Text, Tex
       is_near(first, start, done, alphabet) and is_near(last, start, done, alphabet)
     }
 
-    invariant if is_key(start.bytes, alphabet) {
-      position(first.bytes, alphabet) == from - sides[..done].count_of(:front)
-        and position(last.bytes, alphabet) == from + sides[..done].count_of(:back)
-    }
-
     match side {
       :front => first = between(none, first, alphabet)
       :back => last = between(last, none, alphabet)
@@ -74,8 +69,6 @@ pub proof fn only_one_key_is_placed(
     if one < other { positions.positions_follow_order(one, other, base) }
     if other < one { positions.positions_follow_order(other, one, base) }
   }
-
-  prove alphabet.spelling_of(one) == a and alphabet.spelling_of(other) == b
 }
 
 // Whole keys sort as their positions do, so keys at consecutive positions skip none.
@@ -84,8 +77,6 @@ pub proof fn whole_keys_sort_by_position(a: [u8], b: [u8], alphabet: Alphabet) {
   claim position(a, alphabet) < position(b, alphabet)
 
   alphabets.spelling_keeps_order(alphabet, alphabet.digits_of(a), alphabet.digits_of(b))
-  prove alphabet.spelling_of(alphabet.digits_of(a)) == a
-  prove alphabet.spelling_of(alphabet.digits_of(b)) == b
   positions.positions_follow_order(alphabet.digits_of(a), alphabet.digits_of(b), alphabet.base())
 }
 

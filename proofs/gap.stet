@@ -17,6 +17,7 @@ proof fn keys_differ_in_value(lower: [u8], upper: [u8], base: Base) {
   }
 }
 
+// Two keys with the same value are the same key.
 internal proof fn one_key_has_a_value(a: [u8], b: [u8], width: Int, base: Base) {
   require is_key(a, base), is_key(b, base), width >= 0, ends_by(a, width), ends_by(b, width)
   require value(a, width, base) == value(b, width, base)
@@ -24,8 +25,6 @@ internal proof fn one_key_has_a_value(a: [u8], b: [u8], width: Int, base: Base) 
 
   same_value(a, b, width, base)
   same_value(a, b, max(a.size, b.size), base)
-  if a < b { keys_differ_in_value(a, b, base) }
-  if b < a { keys_differ_in_value(b, a, base) }
 }
 
 // With more steps than keys, each key gets a point of its own, short of the upper bound.

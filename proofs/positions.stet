@@ -31,11 +31,7 @@ proof fn carry_adds_one(from: [u8], to: [u8], at: Int, width: Int, base: Base) {
   require every i in at + 1..width { digit(from, i) == base - 1 and digit(to, i) == 0 }
   claim value(to, width, base) == value(from, width, base) + 1
 
-  if width > at + 1 {
-    carry_adds_one(from, to, at, width - 1, base)
-  } else {
-    same_value(from, to, at, base)
-  }
+  if width > at + 1 { carry_adds_one(from, to, at, width - 1, base) }
 }
 
 proof fn is_last_of_tier(key: [u8], base: Base) {
@@ -49,10 +45,7 @@ proof fn is_last_of_tier(key: [u8], base: Base) {
 
   claim place_in_tier(key, base) == tier_count(tier_of(key, base), base) - 1
 
-  if width > 0 {
-    top_digits_fall_one_short(key[lead..], 1, width, base)
-    prove value(key[lead..], 1, base) == digit(key, lead)
-  }
+  if width > 0 { top_digits_fall_one_short(key[lead..], 1, width, base) }
 }
 
 proof fn is_first_of_tier(key: [u8], base: Base) {
@@ -66,10 +59,7 @@ proof fn is_first_of_tier(key: [u8], base: Base) {
 
   claim place_in_tier(key, base) == 0
 
-  if width > 0 {
-    zeros_multiply(key[lead..], 1, width, base)
-    prove value(key[lead..], 1, base) == digit(key, lead)
-  }
+  if width > 0 { zeros_multiply(key[lead..], 1, width, base) }
 }
 
 internal proof fn carry_moves_one_position(from: [u8], to: [u8], at: Int, base: Base) {
@@ -79,11 +69,13 @@ internal proof fn carry_moves_one_position(from: [u8], to: [u8], at: Int, base: 
   spec lead = lead_size(from, base)
   if at >= lead and at >= lead_size(to, base) {
     prove lead_size(to, base) == lead and from[0] == to[0]
-    prove whole_size_of(to, base) == whole_size_of(from, base)
     carry_adds_one(from[lead..], to[lead..], at - lead, whole_size_of(from, base) - lead, base)
   } else {
     prove lead == max(at + (if from[0] == base - 1 { 0 } else { 1 }), 1)
     prove lead_size(to, base) == max(at + (if to[0] == 0 { 0 } else { 1 }), 1)
+
+    // The carry reached the digits that give the tier, so it goes from the end of one to the start
+    // of the next.
     prove tier_of(to, base) == tier_of(from, base) + 1
     is_last_of_tier(from, base)
     is_first_of_tier(to, base)
@@ -95,8 +87,6 @@ internal proof fn middle_is_at_zero(key: [u8], base: Base) {
   claim position(key, base) == 0
 
   prove lead_size(key, base) == 1
-
-  is_first_of_tier(key, base)
 }
 
 proof fn position_is_in_tier(key: [u8], base: Base) {
@@ -138,8 +128,6 @@ proof fn crossing_takes_many_steps(tier: Int, count: Int, base: Base) {
   claim max(tier, -tier) < digit_count(count, base)
 
   prove base.power(max(tier, -tier)) <= tier_count(tier, base)
-
-  power_grows_with_exponent(base, digit_count(count, base), max(tier, -tier))
 }
 
 internal proof fn is_short_near_bound(key: [u8], bound: [u8], count: Int, base: Base) {
@@ -149,6 +137,8 @@ internal proof fn is_short_near_bound(key: [u8], bound: [u8], count: Int, base: 
 
   spec tier = tier_of(key, base)
   spec start = tier_of(bound, base)
+
+  // Unless the key is in the tier next to the bound's, the count has crossed all of the one before.
   position_is_in_tier(key, base)
   position_is_in_tier(bound, base)
   if tier > 0 and start < tier - 1 {
@@ -193,6 +183,7 @@ internal proof fn positions_follow_order(a: [u8], b: [u8], base: Base) {
 
   tiers_follow_order(a, b, base)
   if tier_of(a, base) < tier_of(b, base) {
+    // Tiers don't overlap.
     position_is_in_tier(a, base)
     position_is_in_tier(b, base)
     tiers_start_in_order(tier_of(a, base) + 1, tier_of(b, base), base)
