@@ -3,6 +3,7 @@
 ## Open questions about the spec
 - **May an alphabet go beyond ASCII?** We say no. Such characters take several bytes each, so they'd only make keys longer.
 - **What is "well-spread" where a bound is missing?** There's no width to divide, so the keys are consecutive whole keys, the same ones that repeated appending or prepending would give. Each gap between them is as roomy as any other.
+- **What is "well-spread" where a bound is longer than the new keys?** We prefer short keys to equal distances, so the bounds are rounded outward to the keys' length before the gap is divided. The key between `V1zzz` and `V3` is `V2`, which is far closer to the first.
 
 ## Rules that must always hold
 1. A new key sorts, byte by byte, strictly between the neighbours that I gave.
@@ -15,5 +16,5 @@
 ## Other rules
 - A batch of no keys still has its bounds checked.
 - If several things are wrong, the lower bound's flaw is reported first, then the upper bound's, and then their order.
-- With no bounds, a batch is centred on the key that `between` would give.
+- With no bounds, a batch is centred on the key that `between` would give. If the count is even, the extra key goes after it.
 - The keys that a request gets mustn't change between versions, since they're stored and writers have to agree.

@@ -23,6 +23,7 @@ test "base62 keeps its keys" {
   expect keys(base62, none, "1" + "0".repeat(30), 1) == "0" + "z".repeat(33)
   expect keys(base62, "V", "V01", 2) == "V00K V00f"
   expect keys(base62, "Vzz", "W0", 3) == "VzzF VzzV Vzzk"
+  expect keys(base62, "V1zzz", "V3", 1) == "V2"
   expect keys(base62, "T00", "X00", 6) == "TZ0 U8 Ui VH Vr WQ"
 }
 
