@@ -10,3 +10,16 @@ test "each move changes one key" {
     "Plan last: test (UzV), build (V), ship (W1), plan (W2)",
   ]
 }
+
+// Two writers who fill the same gap leave a tie like this one.
+test "a card that can't go between two equal keys stays on the board" {
+  before: List<Card> = [
+    Card { title: "plan", key: "V" },
+    Card { title: "build", key: "W0" },
+    Card { title: "test", key: "W0" },
+  ]
+
+  var cards = copy before
+  expect move(edit cards, 0, 1) fails :equal
+  expect cards == before
+}
