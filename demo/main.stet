@@ -6,6 +6,9 @@ data Card { title: Text, key: Text }
 
 // Moves a card to a place among the others, where 0 is the top.
 fn move(edit cards: List<Card>, from: Size, to: Size) {
+  // A move that's refused leaves the board as it was.
+  claim if fails { cards == old cards }
+
   var card = cards.remove(from)
   card.key = sortkeys.between(cards.get(to - 1)?.key, cards.get(to)?.key)
 
