@@ -9,11 +9,13 @@ fn move(edit cards: List<Card>, from: Size, to: Size) {
   // A move that's refused leaves the board as it was.
   claim if fails { cards == old cards }
 
-  var card = cards.remove(from)
-  card.key = sortkeys.between(cards.get(to - 1)?.key, cards.get(to)?.key)
+  // The card is still in its old place, so the others are one further on from there.
+  above = if to > from { to } else { to - 1 }
+  below = if to < from { to } else { to + 1 }
+  key = sortkeys.between(cards.get(above)?.key, cards.get(below)?.key)
 
   // The new key is all that needs saving, since sorting by key puts the card in its place.
-  cards.push(card)
+  cards[from].key = key
   cards.sort_by(other => other.key[..])
 }
 
