@@ -1,4 +1,6 @@
+import sim
 import system { FakeLog, FakeStdout }
+import tasks
 
 test "each move changes one key" {
   var stdout = FakeStdout.new()
@@ -23,3 +25,21 @@ test "a card that can't go between two equal keys stays on the board" {
   expect move(edit cards, 0, 1) fails :equal
   expect cards == before
 }
+
+fn board(size: Size) -> List<Card> {
+  sortkeys.batch(none, none, size).map(key => Card { title: "was {key}", key })
+}
+
+// Returns the board after a move, or none if the move panics.
+fn after_move(cards: [Card], from: Size, to: Size) -> List<Card>? {
+  sim.allow_panics(1)
+  tasks.isolated(() => {
+    var moved = copy cards
+    move(edit moved, from, to)
+    moved
+  }) catch tasks.StopReport { reason: :panic, .. } {
+    none
+  }
+}
+
+test "a card can't be moved past the last place" { expect after_move(board(3), 0, 3) == none }
