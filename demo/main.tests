@@ -43,3 +43,19 @@ fn after_move(cards: [Card], from: Size, to: Size) -> List<Card>? {
 }
 
 test "a card can't be moved past the last place" { expect after_move(board(3), 0, 3) == none }
+
+test "a move puts its card in the place asked for, or panics if there's no such place" {
+  cards = board(each(0..=5))
+  from = each(0..=6)
+  to = each(0..=6)
+  moved = after_move(cards, from, to)
+  if from >= cards.size or to >= cards.size {
+    expect moved == none
+    return
+  }
+
+  var others = moved else panic("both places are on the board")
+  expect every at in 1..others.size { others[at - 1].key < others[at].key }
+  expect others.remove(to).title == cards[from].title
+  expect others == cards[..from] + cards[from + 1..]
+}
