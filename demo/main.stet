@@ -6,6 +6,8 @@ data Card { title: Text, key: Text }
 
 // Moves a card to a place among the others, where 0 is the top.
 fn move(edit cards: List<Card>, from: Size, to: Size) {
+  require from < cards.size and to < cards.size
+
   // A move that's refused leaves the board as it was.
   claim if fails { cards == old cards }
 
