@@ -1,5 +1,7 @@
 // Tries the rules in NOTES.md through the public calls alone.
+import sim
 import sortkeys { Alphabet, batch, between, check }
+import tasks { StopReport, isolated }
 import ./helpers { all_keys }
 
 const alphabets: List<Text> = [
@@ -149,4 +151,12 @@ test "a batch leaves the same room in every gap, to within one step" {
   for at in 1..values.size {
     expect 0 <= values[at] - values[at - 1] - 1000 / (count + 1) <= 1
   }
+}
+
+test "a count that's out of range panics, whichever bounds are given" {
+  lower = each<Str?>(none, "V")
+  upper = each<Str?>(none, "W0")
+  count: Int = each(Int.min_value(), -1, (1 << 48) + 1, Int.max_value())
+  sim.allow_panics(1)
+  expect isolated(() => batch(lower, upper, count)) fails StopReport { reason: :panic, .. }
 }
