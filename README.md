@@ -28,26 +28,26 @@ demo/main.stet is a small task board.
 | `check(key)` | Fails with a `Flaw` if a text isn't a key. |
 | `Alphabet.new(characters)` | Makes an alphabet of two or more ASCII characters, given in ascending byte order, or fails with `BadAlphabet`. |
 
-The first three take an alphabet as an optional last argument. The default is `base62` (0-9, A-Z, a-z), and `base36` (0-9, a-z) suits places that ignore case. `between` and `batch` fail with `BadBounds`, which is `:malformed_lower(flaw)`, `:malformed_upper(flaw)`, `:equal` or `:reversed`. A negative count is the caller's bug, and panics.
+The first three take an alphabet as an optional last argument. The default is `base62` (0-9, A-Z, a-z), and `base36` (0-9, a-z) suits places that ignore case. `between` and `batch` fail with `BadBounds`, which is `:malformed_lower(flaw)`, `:malformed_upper(flaw)`, `:equal` or `:reversed`. A count below 0 or above 2^48 is the caller's bug, and panics. A batch is built in memory, so put your own limit on a count that comes from outside.
 
 ## Using the keys
 - **Compare them as bytes.** In a database, give the column a binary collation, such as `COLLATE "C"` in Postgres.
 - **Keep one alphabet for a collection.** A key doesn't record which one made it.
 - **Bring your own tie-break.** Two writers who fill the same gap get the same key, so sort by key and then by id. Nothing fits between equal keys, so give one of them a new key before you insert there. Don't add your own suffix to a key, since that can make it malformed.
-- **Use `batch` for several items at once.** A million keys between `V` and `W0` have at most 5 characters. Inserting one at a time into the same narrowing gap adds a character every five or six keys, so don't limit the column's length.
+- **Use `batch` for several items at once.** A million keys between `V` and `W0` have at most 5 characters. Inserting one at a time into the same narrowing gap adds a character every five or six keys in base62, and up to one for each key in smaller alphabets, so don't limit the column's length.
 - **Appending and prepending stay short.** After a million of either from `V`, a key has 5 characters. Smaller alphabets give longer keys.
 
 A key is a whole part, whose first characters give its length, and then a fraction that doesn't end in the alphabet's first character. format.stet has the details. Keys from other fractional-indexing libraries aren't compatible.
 
 ## What's proved
-For every alphabet, pair of bounds and count of zero or more, as long as memory lasts:
+For every alphabet, pair of bounds and count from 0 to 2^48, as long as memory lasts:
 - `between` and `batch` always finish without a panic. They succeed exactly when each bound is a valid key and the lower sorts before the upper, and `check` accepts exactly the valid keys.
 - Every key that they return is valid and strictly within its bounds. So there's always room for another.
 - A batch has exactly `count` keys, in strictly increasing order.
 - With both bounds given, no key is longer than the longer bound by more than the digits that it takes to write `count` in the alphabet's base. For `between`, that's one character.
 - With a bound missing, take the other bound's length (0 if there's none) and the digits in `count`. No key is more than one character longer than the greater of the two, as long as that's under 30 in base62, 17 in base36, or `(base - 1) / 2` rounded down in general. Past that, no key is more than three longer than the bound or twice those digits, whichever is greater.
 - The same limit holds after `count` single appends and prepends, in any mix, to a collection that began with one key. From `V`, it's 5 characters for a million.
-- In a gap, a batch is evenly spaced. Read as fractions, its keys use the fewest digits with which they all fit, and each is at its even share of the gap, rounded down. The gap is measured with the bounds rounded outward to that many digits, so the first or last key can be much closer to a longer bound.
+- In a gap, a batch is evenly spaced. Read as fractions, its keys use the fewest digits with which they all fit, and each is at its even share of the gap, rounded down. The gap is measured with the bounds rounded outward to that many digits, so the first or last key can be much closer to a longer bound. A key isn't always the shortest that fits, since zeros fill out its whole part: between `W0` and `Y000` it's `X00`, though `W1` would fit.
 - With a bound missing, the keys are consecutive whole keys, and skip none. They start just past the other bound's whole part, or are centred on the middle key.
 - Those two rules allow only one answer to a request. So a version that gave other keys would fail its proofs, unless the claims or the alphabet changed too.
 - A refusal names the first thing that's wrong: the lower bound, then the upper, then their order. The flaw that it or `check` names is one that the text has, and is its first foreign character if there is one.
@@ -57,6 +57,7 @@ The claims are on the calls in sortkeys.stet and alphabet.stet, and the rules ab
 
 ## What's only tested
 - That keys are the same as in earlier versions, since a proof can't see a claim change along with the code. tests/pinned.tests has the first version's keys for six alphabets, a checksum of its keys for every size of alphabet, and the characters of `base62` and `base36`.
+- That the default alphabet is `base62`.
 - How fast keys grow in a narrowing gap, beyond the proved limit of one character for each.
 - The wording of the error messages.
 - That a million keys, or a bound of a million characters, can be handled in practice. Nothing is proved about time or memory.
