@@ -39,7 +39,7 @@ test "a batch is made for each kind of place" {
   expect batch(each<Str?>(none, "V"), each<Str?>(none, "W0"), 0).is_empty()
 }
 
-// NOTES.md asks whether these should be the shortest keys that fit, such as W1 and W0.
+// A key needn't be the shortest that fits, which here would be W1 and W0.
 test "a key between whole parts of different sizes isn't always the shortest that fits" {
   expect between("W0", "Y000") == "X00"
   expect between("V", "z" + "0".repeat(32)) == "k" + "0".repeat(15)
