@@ -5,6 +5,7 @@
 pub module
 
 import ./alphabet as alphabets
+import ./choice
 import ./ends
 import ./format
 import ./gap
@@ -28,6 +29,9 @@ BadBounds is Shown {
     }
   }
 }
+
+// A new key for the item at this position of a list, counting from 0.
+pub data Change { position: Size, key: Text }
 
 // The default alphabet.
 pub const base62: Alphabet = known("0123456789ABCDEFGHIJKLMNOPQRSTUVWXYZabcdefghijklmnopqrstuvwxyz")
@@ -125,6 +129,30 @@ pub fn check(key: Str, alphabet: Alphabet = base62) fails Flaw uses nothing {
   claim if fails flaw { has_flaw(key.bytes, flaw, alphabet) }
 
   _ = parse(key, alphabet)
+}
+
+// Takes a list's keys in the order that its items should have, and returns the fewest changes that
+// make them valid and strictly increasing, in order of position. Save the changes together, since a
+// new key may equal one that another changed item still holds.
+pub fn repair(keys: [Text?], alphabet: Alphabet = base62) -> List<Change> uses nothing {
+  items = choice.Items { keys: keys.map(key => parse_bound(key, alphabet) catch _ { none }) }
+  refill(keys, items.kept_positions(), alphabet)
+}
+
+// Gives a batch to each run of the items that aren't kept.
+fn refill(keys: [Text?], kept: [Size], alphabet: Alphabet) -> List<Change> {
+  var changes = List<Change>()
+  for run in 0..kept.size + 1 {
+    from = if run == 0 { 0 } else { kept[run - 1] + 1 }
+    to = if run == kept.size { keys.size } else { kept[run] }
+    if from == to { continue }
+    lower: Str? = if from == 0 { none } else { keys[from - 1] }
+    upper: Str? = if to == keys.size { none } else { keys[to] }
+    made = batch(lower, upper, to - from, alphabet) catch _ { panic("kept keys are good bounds") }
+    for offset, key in take made { changes.push(Change { position: from + offset, key }) }
+  }
+
+  changes
 }
 
 fn parse_bound(bound: Str?, alphabet: Alphabet) -> List<u8>? fails Flaw {

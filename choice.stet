@@ -1,0 +1,57 @@
+// Chooses which of a list's keys a repair keeps.
+//
+// The kept keys form a chain, in which each can follow the one before. Finding the longest is the
+// longest increasing subsequence problem, which takes one binary search for each item.
+
+// A list under repair. A key is none if it can't be kept.
+internal data Items { keys: List<List<u8>?> }
+
+// The longest chain from an item to the end of the list. Its size is 0 if there's no such chain.
+// `next` is its second item, and is the earliest that could be.
+data Chain { size: Size = 0, next: Size? = none }
+
+// Returns the positions of the most keys that can be kept, and the earliest ones in a tie.
+internal fn Items.kept_positions(self) -> List<Size> {
+  chains = @longest_chains()
+  var kept = List<Size>(), next = @best_start(chains)
+  while next is some(at) {
+    kept.push(at)
+    next = chains[at].next
+  }
+
+  kept
+}
+
+fn Items.longest_chains(self) -> List<Chain> {
+  var chains = List.filled(@keys.size, Chain {})
+
+  // `heads[n]` is the earliest item so far that starts a chain of n + 1. It's the easiest of those
+  // to precede, and an item that can precede one head can precede the heads of all shorter chains.
+  var heads = List<Size>()
+  for at in reverse 0..@keys.size {
+    if @keys[at] is none { continue }
+    rest = heads.partition_point(head => @can_precede(at, head))
+    chains[at] = Chain { size: rest + 1, next: heads.get(rest - 1) }
+    if rest == heads.size { heads.push(at) } else { heads[rest] = at }
+  }
+
+  chains
+}
+
+// Returns the earliest item that starts a longest chain.
+fn Items.best_start(self, chains: [Chain]) -> Size? {
+  var best: Size? = none, most = 0
+  for at, chain in chains {
+    if chain.size > most {
+      best = at
+      most = chain.size
+    }
+  }
+
+  best
+}
+
+// Whether two items can both be kept, with new keys for all of those between them.
+fn Items.can_precede(self, from: Size, to: Size) -> Bool { @key(from) < @key(to) }
+
+fn Items.key(self, at: Size) -> [u8] { @keys[at] else panic("only a key that can stay is chained") }
