@@ -61,6 +61,16 @@ internal fn keys_between(lower: [u8], upper: [u8], count: Count, base: Base) -> 
   keys
 }
 
+// Whether `keys_between` would keep within a limit that both bounds are within.
+internal fn fits_between(lower: [u8], upper: [u8], count: Count, limit: Int, base: Base) -> Bool {
+  require lower < upper
+
+  // A count has at most 49 digits in any base. So a distant limit costs nothing, even where the
+  // bounds are long and close together.
+  if limit >= max(lower.size, upper.size) + 49 { return true }
+  coarsest_grid(lower, upper, count, base).width <= limit
+}
+
 fn coarsest_grid(lower: [u8], upper: [u8], count: Count, base: Base) -> Grid {
   require is_valid(lower, base) and is_valid(upper, base) and lower < upper
   claim count < result.steps <= 1 << 56
