@@ -33,6 +33,13 @@ BadBounds is Shown {
 // A new key for the item at this position of a list, counting from 0.
 pub data Change { position: Size, key: Text }
 
+// Why a list can't be repaired.
+pub type BadLimit = too_small
+
+BadLimit is Shown {
+  fn text(self) -> Text { "the limit on a key's length is too small for this list" }
+}
+
 // The default alphabet.
 pub const base62: Alphabet = known("0123456789ABCDEFGHIJKLMNOPQRSTUVWXYZabcdefghijklmnopqrstuvwxyz")
 
@@ -133,10 +140,32 @@ pub fn check(key: Str, alphabet: Alphabet = base62) fails Flaw uses nothing {
 
 // Takes a list's keys in the order that its items should have, and returns the fewest changes that
 // make them valid and strictly increasing, in order of position. Save the changes together, since a
-// new key may equal one that another changed item still holds.
-pub fn repair(keys: [Text?], alphabet: Alphabet = base62) -> List<Change> uses nothing {
-  items = choice.Items { keys: keys.map(key => parse_bound(key, alphabet) catch _ { none }) }
-  refill(keys, items.kept_positions(), alphabet)
+// new key may equal one that another changed item still holds. With a limit, no key of the
+// repaired list has more characters than that.
+pub fn repair(keys: [Text?], alphabet: Alphabet = base62, limit: Int? = none) -> List<Change>
+    fails BadLimit uses nothing {
+  changes = refill(keys, items_of(keys, alphabet, limit).kept_positions(), alphabet)
+
+  // Keys are only kept where they leave room, but keeping none of them may not fit either.
+  if limit is some(most) and changes.any(change => change.key.size > most) { fail :too_small }
+  changes
+}
+
+fn items_of(keys: [Text?], alphabet: Alphabet, limit: Int?) -> choice.Items {
+  // No text is as long as the largest Int, so that's the same as no limit.
+  most = limit else Int.max_value()
+  choice.Items {
+    keys: keys.map(key => keepable(key, alphabet, most)),
+    limit: most,
+    base: alphabet.base(),
+  }
+}
+
+// Returns a key's digits, or none if the key has to be replaced whatever its neighbours are.
+fn keepable(key: Str?, alphabet: Alphabet, limit: Int) -> List<u8>? {
+  text = try key
+  if text.size > limit { return none }
+  parse(text, alphabet) catch _ { none }
 }
 
 // Gives a batch to each run of the items that aren't kept.

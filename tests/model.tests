@@ -1,9 +1,14 @@
 // Compares `repair` with a slow model, which tries every choice of keys to keep.
+import random
 import sortkeys { Alphabet, Change, batch, check, repair }
 import ./helpers { Base, all_keys, key_from, plain_alphabet }
 
+fn is_within(key: Str?, limit: Int?) -> Bool {
+  if key is some(text) and limit is some(most) { text.size <= most } else { true }
+}
+
 // Returns the changes that a choice leads to, or none if it isn't allowed.
-fn changes_for(keys: [Text?], stays: [Bool], alphabet: Alphabet) -> List<Change>? {
+fn changes_for(keys: [Text?], stays: [Bool], alphabet: Alphabet, limit: Int?) -> List<Change>? {
   var changes = List<Change>(), lower: Text? = none, from = 0
   for at in 0..=keys.size {
     if at < keys.size and not stays[at] { continue }
@@ -11,6 +16,7 @@ fn changes_for(keys: [Text?], stays: [Bool], alphabet: Alphabet) -> List<Change>
 
     // This refuses kept keys that are malformed or don't rise, even with nothing between them.
     made = batch(lower, upper, at - from, alphabet) catch _ { return none }
+    if not is_within(upper, limit) or not made.all(key => is_within(key, limit)) { return none }
     for offset, key in made { changes.push(Change { position: from + offset, key }) }
     lower = upper
     from = at + 1
@@ -19,22 +25,23 @@ fn changes_for(keys: [Text?], stays: [Bool], alphabet: Alphabet) -> List<Change>
   changes
 }
 
-fn model(keys: [Text?], alphabet: Alphabet) -> List<Change>? {
+fn model(keys: [Text?], alphabet: Alphabet, limit: Int?) -> List<Change>? {
   var best: List<Change>? = none
 
   // The first item is the highest bit, so choices come in the order that wins a tie.
   for bits in reverse 0..1 << keys.size {
     stays = List.filled_by(keys.size, at => (bits >> (keys.size - 1 - at)) % 2 == 1)
     if best is some(found) and stays.count(it => not it) >= found.size { continue }
-    best = changes_for(keys, stays, alphabet) else best
+    best = changes_for(keys, stays, alphabet, limit) else best
   }
 
   best
 }
 
-fn expect_as_model(keys: [Text?], alphabet: Alphabet) {
-  changes = repair(keys, alphabet)
-  expect model(keys, alphabet) == changes
+fn expect_as_model(keys: [Text?], alphabet: Alphabet, limit: Int?) {
+  answer: List<Change>? = repair(keys, alphabet, limit) catch :too_small { none }
+  expect answer == model(keys, alphabet, limit)
+  changes = answer else return
 
   var saved = copy keys
   for change in changes {
@@ -45,19 +52,21 @@ fn expect_as_model(keys: [Text?], alphabet: Alphabet) {
   texts = saved.map(key => key else panic("every item has a key"))
   for at, key in texts {
     check(key, alphabet)
+    expect is_within(key, limit)
     expect at == 0 or texts[at - 1] < key
   }
 
-  expect repair(saved, alphabet).is_empty()
+  expect repair(saved, alphabet, limit).is_empty()
 }
 
 test "every short list is repaired as the model says" {
   entries: List<Text?> = [none, "b", "ba", "bb", "bc", "cbaa"]
   alphabet = Alphabet.new("abc")
   size = each(0..=4)
+  limit = each<Int?>(none, 1, 2, 4)
   for number in 0..entries.size.pow(size) {
     keys = List.filled_by(size, at => entries[number / entries.size.pow(at) % entries.size])
-    expect_as_model(keys, alphabet)
+    expect_as_model(keys, alphabet, limit)
   }
 }
 
@@ -76,5 +85,28 @@ test "any list is repaired as the model says" (base: Base, entries: Entries) {
     })
   }
 
-  expect_as_model(keys, plain_alphabet(base))
+  alphabet = plain_alphabet(base)
+  expect_as_model(keys, alphabet, none)
+  expect_as_model(keys, alphabet, 1_000_000_000)
+
+  // A limit is tightest where it's just the size of a key.
+  for key in keys { expect_as_model(keys, alphabet, key?.size else 0) }
+}
+
+test "a crowded list is repaired as the model says" (seed: u64) {
+  var rng = random.new(seed)
+  for (characters, size) in [("01", 6), ("abc", 4), ("0123", 4), ("01234", 3)] {
+    pool = all_keys(characters, size - rng.below(2))
+
+    // Keys that are close together, at an end or anywhere else, leave little room.
+    from = [0, rng.below(pool.size), max(pool.size - 6, 0)][rng.below(3)]
+    near = pool[from..].first_items(3 + rng.below(8))
+    var keys = List<Text?>.filled_by(1 + rng.below(8), _ => near[rng.below(near.size)])
+    if rng.below(2) == 0 { keys.sort_by(key => key else "") }
+    for edit key in keys {
+      if rng.below(4) == 0 { key = none }
+    }
+
+    for limit in size - 2..=size + 1 { expect_as_model(keys, Alphabet.new(characters), limit) }
+  }
 }

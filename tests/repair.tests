@@ -6,8 +6,11 @@ fn shown(changes: [Change]) -> Text {
 }
 
 test "a sound list gets no changes" {
-  expect repair(["Uz", "V", "W0"]).is_empty()
-  expect repair([]).is_empty()
+  expect repair(["Uz", "V", "W0"], limit: each<Int?>(none, 2, 1_000_000_000)).is_empty()
+}
+
+test "an empty list gets no changes, whatever the limit" {
+  expect repair([], limit: each<Int?>(none, 0, -1, Int.min_value(), Int.max_value())).is_empty()
 }
 
 test "of several equal keys, the first stays" {
@@ -27,4 +30,42 @@ test "a tie keeps the earlier item" {
 test "missing and malformed keys are replaced alike" {
   expect shown(repair([none, "V", "V0", "", "é", "W0", none])) == "0:Uz 2:VF 3:VV 4:Vk 6:W1"
   expect shown(repair([none, none, none])) == "0:Uz 1:V 2:W0"
+}
+
+test "a key that's over the limit is replaced" {
+  expect shown(repair(["V", "V1", "V1V", "V3", "W0"], limit: 2)) == "2:V2"
+}
+
+test "a good key is rewritten to make room in a gap" {
+  expect shown(repair(["V", "V1", "V1V", "V2", "W0"], limit: 2)) == "2:VL 3:Vf"
+  expect repair(["V", "V1", "V1V", "V2", "W0"], limit: 3).is_empty()
+}
+
+test "a good key is rewritten to make room at an end" {
+  expect shown(repair(["W0", "Wz", none])) == "2:X00"
+  expect shown(repair(["W0", "Wz", none], limit: 2)) == "1:W1 2:W2"
+  expect shown(repair(["Wy", "Wz", none], limit: 2)) == "0:Uz 1:V 2:W0"
+  expect shown(repair([none, "U0", "Uz"], limit: 2)) == "0:Ux 1:Uy"
+}
+
+test "a key that couldn't be the first or the last to stay can stay beside another" {
+  // 8999 is the last whole key of up to six digits, and 10000 is the first of up to seven.
+  digits = Alphabet.new("0123456789")
+  expect shown(repair(["8999", none, "89994"], digits, 5)) == "1:89992"
+  expect shown(repair(["10000", none, "100004"], digits, 7)) == "1:100002"
+}
+
+test "a limit that no choice meets is refused" {
+  expect repair(["V", "W0"], limit: 1) fails :too_small
+  expect repair(["V"], limit: each(0, -1, Int.min_value())) fails :too_small
+  expect repair([none], Alphabet.new("01"), 2) fails :too_small
+}
+
+test "a list with no keys fits only as many whole keys as the limit has" {
+  expect repair(List<Text?>.filled(125, none), limit: 2).size == 125
+  expect repair(List<Text?>.filled(126, none), limit: 2) fails :too_small
+}
+
+test "a refusal says what's wrong" {
+  expect "{sortkeys.BadLimit.too_small}" == "the limit on a key's length is too small for this list"
 }
