@@ -1,0 +1,68 @@
+// Repairs lists of a million items in a built program, with and without a limit.
+import random
+import sortkeys { Change, base62, batch, repair }
+
+data Wrong { what: Text }
+
+const million = 1_000_000
+
+// Returns a repair's changes, having checked that saving them makes the list sound.
+fn verified(what: Str, keys: [Text?], limit: Int?) -> List<Change> {
+  changes = repair(keys, base62, limit)
+  var saved = copy keys
+  for change in changes { saved[change.position] = change.key }
+
+  var last = ""
+  for at, entry in saved {
+    key = entry else fail Wrong { what: "{what}: item {at} has no key" }
+    sortkeys.check(key)
+    if key <= last { fail Wrong { what: "{what}: key {at} is out of order" } }
+    if limit is some(most) and key.size > most { fail Wrong { what: "{what}: key {at} is long" } }
+    last = key
+  }
+
+  changes
+}
+
+// Expects this many changes with no limit, the same ones with a distant limit, and no fewer with a
+// limit that only just has room for the list.
+fn verify(what: Str, keys: [Text?], fewest: Int) {
+  changes = verified(what, keys, none)
+  if changes.size != fewest { fail Wrong { what: "{what}: {changes.size} changes" } }
+  if repair(keys, limit: 1_000_000_000) != changes {
+    fail Wrong { what: "{what}: a distant limit" }
+  }
+
+  if verified(what, keys, 5).size < fewest { fail Wrong { what: "{what}: a tight limit" } }
+}
+
+// Returns the size of the longest strictly increasing subsequence.
+fn longest_rise(keys: [Text?]) -> Int {
+  var ends = List<Text>()
+  for key in keys.map(entry => entry else "") {
+    at = ends.partition_point(end => end < key)
+    if at == ends.size { ends.push(key) } else { ends[at] = key }
+  }
+
+  ends.size
+}
+
+fn main() {
+  var keys = List<Text?>()
+  for key in batch("V", "W0", million) { keys.push(key) }
+  verify("in order", keys, 0)
+  verify("reversed", keys.reversed(), million - 1)
+
+  var rng = random.new(1)
+  rng.shuffle(edit keys)
+  verify("shuffled", keys, million - longest_rise(keys))
+  verify("all equal", List.filled(million, "V"), million - 1)
+  verify("all missing", List.filled(million, none), million)
+
+  // Every item is compared with the last, and mustn't pay for its length each time. The first three
+  // are the ones that stay, since a batch between V and the last would need a million long keys.
+  keys = ["W0", "W1", "W2"]
+  keys.grow_by(million, "V")
+  keys.push("V" + "0".repeat(million) + "1")
+  verify("one long key", keys, million + 1)
+}
