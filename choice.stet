@@ -8,11 +8,27 @@
 // along a chain, the number minus the position never falls.
 
 import ./alphabet { Base }
+import ./format { is_key }
 import ./gap
 import ./room
 
 // A list under repair. A key is none if it's missing, malformed or over the limit.
-internal data Items { keys: List<List<u8>?>, limit: Int, base: Base }
+internal type Items {
+  internal readonly keys: List<List<u8>?>,
+  internal readonly limit: Int,
+  internal readonly base: Base,
+}
+  claim every key in @keys {
+    if key is some(digits) { is_key(digits, @base) and digits.size <= @limit }
+  }
+
+internal fn Items.new(take keys: List<List<u8>?>, limit: Int, base: Base) -> Items {
+  proved require every key in keys {
+    if key is some(digits) { is_key(digits, base) and digits.size <= limit }
+  }
+
+  Items { keys, limit, base }
+}
 
 // The longest chain from an item to the end of the list. Its size is 0 if there's no such chain.
 // `next` is its second item, and is the earliest that could be.

@@ -63,12 +63,27 @@ internal fn keys_between(lower: [u8], upper: [u8], count: Count, base: Base) -> 
 
 // Whether `keys_between` would keep within a limit that both bounds are within.
 internal fn fits_between(lower: [u8], upper: [u8], count: Count, limit: Int, base: Base) -> Bool {
-  require lower < upper
+  proved require is_key(lower, base) and is_key(upper, base) and lower < upper
+  proved require max(lower.size, upper.size) <= limit
+  claim never panics
+  claim result == (value(upper, limit, base) - value(lower, limit, base) > count)
+
+  proof room_grows_past_bounds(lower, upper, limit, base)
+  proof power_grows_with_base(2, base, 49)
 
   // A count has at most 49 digits in any base. So a distant limit costs nothing, even where the
   // bounds are long and close together.
-  if limit >= max(lower.size, upper.size) + 49 { return true }
-  coarsest_grid(lower, upper, count, base).width <= limit
+  if limit >= max(lower.size, upper.size) + 49 {
+    proof power_grows_with_exponent(base, 49, limit - max(lower.size, upper.size))
+    return true
+  }
+
+  width = coarsest_grid(lower, upper, count, base).width
+  proof if width <= limit and count > 0 {
+    finer_grids_keep_points(lower, upper, width, limit, base)
+  }
+
+  width <= limit
 }
 
 fn coarsest_grid(lower: [u8], upper: [u8], count: Count, base: Base) -> Grid {
@@ -76,6 +91,7 @@ fn coarsest_grid(lower: [u8], upper: [u8], count: Count, base: Base) -> Grid {
   claim count < result.steps <= 1 << 56
   claim result.width == grid_width(lower, upper, count, base)
   claim result.steps == steps_between(lower, upper, result.width, base)
+  claim every coarser in 0..result.width { steps_between(lower, upper, coarser, base) <= count }
   claim is_short(result.width, max(lower.size, upper.size), count, base)
 
   spec longest = max(lower.size, upper.size)

@@ -39,18 +39,18 @@ internal spec fn digit_count(number: Int, base: Int) -> Int {
   if number <= 0 or base < 2 { 0 } else { 1 + digit_count(number / base, base) }
 }
 
-spec fn tier_of(key: [u8], base: Int) -> Int {
+internal spec fn tier_of(key: [u8], base: Int) -> Int {
   head = digit(key, 0)
   repeats = lead_size(key, base) - 1
   if head == 0 { head - base / 2 - repeats } else { head - base / 2 + repeats }
 }
 
 // How many digits at the start of a key give its tier. The rest of its whole part count within it.
-spec fn lead_size(key: [u8], base: Int) -> Int {
+internal spec fn lead_size(key: [u8], base: Int) -> Int {
   if digit(key, 0) == 0 or digit(key, 0) == base - 1 { run_size(key) } else { min(1, key.size) }
 }
 
-spec fn place_in_tier(key: [u8], base: Int) -> Int {
+internal spec fn place_in_tier(key: [u8], base: Int) -> Int {
   lead = lead_size(key, base)
   width = whole_size_of(key, base) - lead
 
@@ -59,7 +59,7 @@ spec fn place_in_tier(key: [u8], base: Int) -> Int {
 }
 
 // How many whole parts a tier has. After a run of outermost digits, the next has one choice fewer.
-spec fn tier_count(tier: Int, base: Int) -> Int {
+internal spec fn tier_count(tier: Int, base: Int) -> Int {
   if -(base / 2) < tier < (base - 1) / 2 {
     base.power(max(tier, -tier))
   } else {
@@ -67,7 +67,7 @@ spec fn tier_count(tier: Int, base: Int) -> Int {
   }
 }
 
-spec fn tier_start(tier: Int, base: Int) -> Int {
+internal spec fn tier_start(tier: Int, base: Int) -> Int {
   decreases max(tier, -tier)
 
   if tier > 0 {
@@ -77,4 +77,11 @@ spec fn tier_start(tier: Int, base: Int) -> Int {
   } else {
     0
   }
+}
+
+// How many digits the whole parts of a tier have.
+internal spec fn tier_size(tier: Int, base: Int) -> Int {
+  edge = if tier < 0 { base / 2 } else { (base - 1) / 2 }
+  distance = max(tier, -tier)
+  if distance < edge { 1 + distance } else { 3 + edge + 2 * (distance - edge) }
 }

@@ -5,68 +5,125 @@
 // the room beside a key is the rest of its own tier, and then each tier out to the last of those.
 
 import ./alphabet { Base }
-import ./format { middle_digit, top_digit, whole_size }
+import ./format { is_key, middle_digit, top_digit, whole_size, whole_size_of }
 import ./gap { Count }
+import ./numbers { value }
+import ./positions {
+  lead_size, place_in_tier, position, position_is_in_tier, tier_count, tier_of, tier_size,
+  tier_start, tiers_start_in_order,
+}
 
 // Whole parts can be too many for an Int, so they're only counted up to the largest batch.
 const plenty = 1 << 48
 
 // Whether `keys_before` would keep within a limit that the bound is within.
 internal fn fits_before(upper: [u8], count: Count, limit: Int, base: Base) -> Bool {
+  proved require is_key(upper, base) and upper.size <= limit
+  claim never panics
+  claim terminates
+  claim result == (position(upper, base) - count >= first_within(limit, base))
+
+  proof size_decides_position(upper, limit, base)
+  proof position_is_in_tier(upper, base)
   lowest = -reach(limit, base / 2)
   var tier = key_tier(upper, base), room = places_before(upper, base)
   while room < count and tier > lowest {
+    invariant lowest <= tier <= tier_of(upper, base)
+    invariant min(room, plenty) == min(position(upper, base) - tier_start(tier, base), plenty)
+    decreases tier - lowest
+
     tier -= 1
     room += places_in(tier, base)
   }
 
+  proof tiers_start_in_order(lowest, tier, base)
   room >= count
 }
 
 // Whether `keys_after` would keep within a limit that the bound is within.
 internal fn fits_after(lower: [u8], count: Count, limit: Int, base: Base) -> Bool {
+  proved require is_key(lower, base) and lower.size <= limit
+  claim never panics
+  claim terminates
+  claim result == (position(lower, base) + count <= last_within(limit, base))
+
+  proof size_decides_position(lower, limit, base)
+  proof position_is_in_tier(lower, base)
   highest = reach(limit, (base - 1) / 2)
   var tier = key_tier(lower, base), room = places_after(lower, base)
   while room < count and tier < highest {
+    invariant tier_of(lower, base) <= tier <= highest
+    invariant min(room, plenty)
+      == min(tier_start(tier + 1, base) - 1 - position(lower, base), plenty)
+    decreases highest - tier
+
     tier += 1
     room += places_in(tier, base)
   }
 
+  proof tiers_start_in_order(tier + 1, highest + 1, base)
   room >= count
 }
 
 // Returns how many tiers on one side of the middle are within a limit. The outermost digit on that
 // side is `edge` from the middle. Tiers grow by one digit until there, then by three, then by two.
 fn reach(limit: Int, edge: Int) -> Int {
+  proved require limit >= 0 and 0 <= edge <= 64
+  claim result == reach_of(limit, edge)
+
   if limit < edge + 3 { min(limit, edge) - 1 } else { edge + (limit - edge - 3) / 2 }
 }
 
 fn key_tier(key: [u8], base: Base) -> Int {
+  proved require is_key(key, base)
+  claim result == tier_of(key, base)
+
   repeats = lead_digits(key, base) - 1
   Int(key[0]) - middle_digit(base) + if key[0] == 0 { -repeats } else { repeats }
 }
 
 // Returns how many digits at the start of a key give its tier.
 fn lead_digits(key: [u8], base: Base) -> Size {
+  proved require is_key(key, base)
+  claim result == lead_size(key, base)
+
   if key[0] != 0 and key[0] != top_digit(base) { return 1 }
   key.find_where(digit => digit != key[0]) else key.size
 }
 
 fn places_in(tier: Int, base: Base) -> Count {
+  proved require tier > Int.min_value()
+  claim result == min(tier_count(tier, base), plenty)
+
   is_inner = -(base / 2) < tier < (base - 1) / 2
   var places: Count = if is_inner { 1 } else { (base - 1) * base }
-  for _ in 0..tier.abs() { places = min(places * base, plenty) }
+  for done in 0..tier.abs() {
+    invariant places
+      == min(if is_inner { base.power(done) } else { (base - 1) * base.power(done + 1) }, plenty)
+
+    places = min(places * base, plenty)
+  }
 
   places
 }
 
 // Returns how many whole parts of a key's tier come before its own.
 fn places_before(key: [u8], base: Base) -> Count {
+  proved require is_key(key, base)
+  claim result == min(place_in_tier(key, base), plenty)
+
   lead = lead_digits(key, base)
   var places: Count = 0
+  spec var exact = 0
   for at in lead..whole_size(key, base) {
+    invariant places == min(exact, plenty) and exact >= 0
+    invariant exact
+      == value(key[lead..], at - lead, base)
+        - if at > lead and key[0] == 0 { base.power(at - lead - 1) } else { 0 }
+
     least = if at == lead and key[0] == 0 { 1 } else { 0 }
     places = min(places * base + key[at] - least, plenty)
+    spec exact = exact * base + key[at] - least
   }
 
   places
@@ -74,12 +131,67 @@ fn places_before(key: [u8], base: Base) -> Count {
 
 // Returns how many whole parts of a key's tier come after its own.
 fn places_after(key: [u8], base: Base) -> Count {
+  proved require is_key(key, base)
+  claim result == min(tier_count(tier_of(key, base), base) - 1 - place_in_tier(key, base), plenty)
+
   lead = lead_digits(key, base)
   var places: Count = 0
+  spec var exact = 0
   for at in lead..whole_size(key, base) {
+    invariant places == min(exact, plenty) and exact >= 0
+    invariant exact
+      == base.power(at - lead)
+        - 1
+        - value(key[lead..], at - lead, base)
+        - if at > lead and key[0] == base - 1 { base.power(at - lead - 1) } else { 0 }
+
     most = if at == lead and key[0] == top_digit(base) { base - 2 } else { base - 1 }
     places = min(places * base + most - key[at], plenty)
+    spec exact = exact * base + most - key[at]
   }
 
   places
+}
+
+// The claims are written in terms of these definitions.
+
+// The positions of the first and the last whole parts that are within a limit.
+internal spec fn first_within(limit: Int, base: Int) -> Int {
+  tier_start(-reach_of(limit, base / 2), base)
+}
+
+internal spec fn last_within(limit: Int, base: Int) -> Int {
+  tier_start(reach_of(limit, (base - 1) / 2) + 1, base) - 1
+}
+
+spec fn reach_of(limit: Int, edge: Int) -> Int {
+  if limit < edge + 3 { min(limit, edge) - 1 } else { edge + (limit - edge - 3) / 2 }
+}
+
+// This shows that those two definitions are right.
+internal proof fn size_decides_position(key: [u8], limit: Int, base: Base) {
+  require is_key(key, base)
+
+  spec fits = whole_size_of(key, base) <= limit
+  spec tier = tier_of(key, base)
+  spec lowest = -reach_of(limit, base / 2)
+  spec highest = reach_of(limit, (base - 1) / 2)
+
+  claim fits == (lowest <= tier <= highest)
+  claim fits == (first_within(limit, base) <= position(key, base) <= last_within(limit, base))
+
+  prove whole_size_of(key, base) == tier_size(tier, base)
+  prove fits == (lowest <= tier <= highest)
+  position_is_in_tier(key, base)
+  if lowest <= tier {
+    tiers_start_in_order(lowest, tier, base)
+  } else {
+    tiers_start_in_order(tier + 1, lowest, base)
+  }
+
+  if tier <= highest {
+    tiers_start_in_order(tier + 1, highest + 1, base)
+  } else {
+    tiers_start_in_order(highest + 1, tier, base)
+  }
 }

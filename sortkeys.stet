@@ -154,15 +154,17 @@ pub fn repair(keys: [Text?], alphabet: Alphabet = base62, limit: Int? = none) ->
 fn items_of(keys: [Text?], alphabet: Alphabet, limit: Int?) -> choice.Items {
   // No text is as long as the largest Int, so that's the same as no limit.
   most = limit else Int.max_value()
-  choice.Items {
-    keys: keys.map(key => keepable(key, alphabet, most)),
-    limit: most,
-    base: alphabet.base(),
-  }
+  choice.Items.new(keys.map(key => keepable(key, alphabet, most)), most, alphabet.base())
 }
 
 // Returns a key's digits, or none if the key has to be replaced whatever its neighbours are.
 fn keepable(key: Str?, alphabet: Alphabet, limit: Int) -> List<u8>? {
+  claim (result is not none)
+    == (key is some(text) and is_key(text.bytes, alphabet) and text.size <= limit)
+  claim if result is some(digits) {
+    key is some(text) and digits == alphabet.digits_of(text.bytes)
+  }
+
   text = try key
   if text.size > limit { return none }
   parse(text, alphabet) catch _ { none }

@@ -73,3 +73,35 @@ proof fn point_is_short(lower: [u8], key: [u8], upper: [u8], width: Int, count: 
     power_grows_with_exponent(base, key.size - longest - 1, width - longest - 1)
   }
 }
+
+// Past the end of both bounds, each digit multiplies the room by the base.
+internal proof fn room_grows_past_bounds(lower: [u8], upper: [u8], width: Int, base: Base) {
+  require is_key(lower, base), is_key(upper, base), lower < upper
+
+  spec longest = max(lower.size, upper.size)
+
+  require width >= longest
+
+  claim value(upper, width, base) - value(lower, width, base) >= base.power(width - longest)
+
+  decreases width
+
+  if width == longest {
+    keys_differ_in_value(lower, upper, base)
+  } else {
+    room_grows_past_bounds(lower, upper, width - 1, base)
+  }
+}
+
+proof fn finer_grids_keep_points(lower: [u8], upper: [u8], coarse: Int, fine: Int, base: Base) {
+  require are_digits(lower, base), are_digits(upper, base), 0 <= coarse <= fine
+  require steps_between(lower, upper, coarse, base) >= 2
+  claim steps_between(lower, upper, fine, base) >= steps_between(lower, upper, coarse, base)
+  decreases fine
+
+  if coarse < fine {
+    finer_grids_keep_points(lower, upper, coarse, fine - 1, base)
+    prove value(lower, fine, base) <= value(lower, fine - 1, base) * base + base - 1
+    prove rounded_up(upper, fine, base) > (rounded_up(upper, fine - 1, base) - 1) * base
+  }
+}

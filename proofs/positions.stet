@@ -89,7 +89,7 @@ internal proof fn middle_is_at_zero(key: [u8], base: Base) {
   prove lead_size(key, base) == 1
 }
 
-proof fn position_is_in_tier(key: [u8], base: Base) {
+internal proof fn position_is_in_tier(key: [u8], base: Base) {
   require is_key(key, base)
 
   spec tier = tier_of(key, base)
@@ -114,7 +114,7 @@ proof fn first_digits_bound_value(digits: [u8], first: Int, width: Int, base: Ba
   if width > first { first_digits_bound_value(digits, first, width - 1, base) }
 }
 
-proof fn tiers_start_in_order(low: Int, high: Int, base: Base) {
+internal proof fn tiers_start_in_order(low: Int, high: Int, base: Base) {
   require low <= high
   claim tier_start(low, base) <= tier_start(high, base)
   decreases high - low
