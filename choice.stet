@@ -7,9 +7,13 @@
 // can follow another if the keys' numbers are at least as far apart as the items' positions. So
 // along a chain, the number minus the position never falls.
 
+part proofs/choice
+
 import ./alphabet { Base }
 import ./format { is_key }
 import ./gap
+import ./numbers { value, value_decides_order }
+import ./positions { position }
 import ./room
 
 // A list under repair. A key is none if it's missing, malformed or over the limit.
@@ -37,25 +41,64 @@ data Chain { size: Size = 0, next: Size? = none }
 // Returns the positions of the most keys that can be kept, and the earliest ones in a tie. There
 // are none if no chain is allowed.
 internal fn Items.kept_positions(self) -> List<Size> {
+  claim never panics
+  claim terminates
+  claim @is_allowed(result)
+  claim every other: List<Size> {
+    if @is_allowed(other) { is_no_worse(result, other) }
+  }
+
   chains = @longest_chains()
-  var kept = List<Size>(), next = @best_start(chains)
+  first = @best_start(chains)
+  spec most = if first is some(at) { chains[at].size } else { 0 }
+  var kept = List<Size>(), next = first
   while next is some(at) {
+    invariant is_walk(kept, chains, most) and kept.size <= most
+    invariant next == if kept.is_empty() { first } else { chains[kept[kept.size - 1]].next }
+    invariant if next is some(ahead) {
+      ahead < chains.size and chains[ahead].size == most - kept.size > 0
+    } else {
+      kept.size == most
+    }
+
+    invariant if next is some(ahead) { kept.size <= ahead }
+    invariant kept.is_empty() or first == kept[0]
+    decreases most - kept.size
+
     kept.push(at)
     next = chains[at].next
+  }
+
+  proof walk_is_allowed(self, chains, kept)
+  prove every other: List<Size> {
+    if @is_allowed(other) { is_no_worse(kept, other) }
+  } by {
+    walk_is_best(self, chains, kept, other)
   }
 
   kept
 }
 
 fn Items.longest_chains(self) -> List<Chain> {
+  claim result.size == @keys.size and @are_longest(result, 0)
+
   var chains = List.filled(@keys.size, Chain {})
 
   // `heads[n]` is the earliest item so far that starts a chain of n + 1. It's the easiest of those
   // to precede, and an item that can precede one head can precede the heads of all shorter chains.
   var heads = List<Size>()
   for at in reverse 0..@keys.size {
+    invariant chains.size == @keys.size and heads.size <= @keys.size - at
+    invariant every earlier in 0..at { chains[earlier].size == 0 }
+    invariant @are_longest(chains, at) and @are_heads(heads, chains, at)
+
     if @keys[at] is none { continue }
     rest = heads.partition_point(head => @can_precede(at, head))
+    prove every head in heads { at < head and @has_key(head) }
+    prove rest == heads.size or not @can_precede(at, heads[rest])
+    prove rest == 0 or @slack(at) <= @slack(heads[rest - 1])
+    prove rest == heads.size or @slack(at) > @slack(heads[rest])
+    prove every n in 0..heads.size { (n < rest) == (@slack(at) <= @slack(heads[n])) }
     if rest == 0 and not @can_end(at) { continue }
     chains[at] = Chain { size: rest + 1, next: heads.get(rest - 1) }
     if rest == heads.size { heads.push(at) } else { heads[rest] = at }
@@ -66,8 +109,34 @@ fn Items.longest_chains(self) -> List<Chain> {
 
 // Returns the earliest item that starts a longest chain.
 fn Items.best_start(self, chains: [Chain]) -> Size? {
+  proved require chains.size == @keys.size and @are_longest(chains, 0)
+  claim if result is some(best) {
+    best < chains.size and chains[best].size > 0 and @has_room_before(best)
+  }
+
+  claim every at in 0..chains.size {
+    if chains[at].size > 0 and @has_room_before(at) {
+      result is some(best)
+        and (chains[at].size < chains[best].size
+          or (chains[at].size == chains[best].size and best <= at))
+    }
+  }
+
   var best: Size? = none, most = 0
   for at, chain in chains {
+    invariant if best is some(found) {
+      found < at and chains[found].size == most > 0 and @has_room_before(found)
+    } else {
+      most == 0
+    }
+
+    invariant every earlier in 0..at {
+      if chains[earlier].size > 0 and @has_room_before(earlier) {
+        best is some(found)
+          and (chains[earlier].size < most or (chains[earlier].size == most and found <= earlier))
+      }
+    }
+
     if chain.size > most and @can_start(at) {
       best = at
       most = chain.size
@@ -79,15 +148,73 @@ fn Items.best_start(self, chains: [Chain]) -> Size? {
 
 // Whether two items can both be kept, with new keys for all of those between them.
 fn Items.can_precede(self, from: Size, to: Size) -> Bool {
+  proved require @has_key(from) and @has_key(to) and from < to
+  claim never panics
+  claim terminates
+  claim result == (@slack(from) <= @slack(to))
+
+  proof value_decides_order(@digits(from), @digits(to), @limit, @base)
   @key(from) < @key(to) and gap.fits_between(@key(from), @key(to), to - from - 1, @limit, @base)
 }
 
 // Whether an item can be kept, with new keys for all of those before it.
-fn Items.can_start(self, at: Size) -> Bool { room.fits_before(@key(at), at, @limit, @base) }
+fn Items.can_start(self, at: Size) -> Bool {
+  proved require @has_key(at)
+  claim result == @has_room_before(at)
+
+  room.fits_before(@key(at), at, @limit, @base)
+}
 
 // Whether an item can be kept, with new keys for all of those after it.
 fn Items.can_end(self, at: Size) -> Bool {
+  proved require @has_key(at)
+  claim result == @has_room_after(at)
+
   room.fits_after(@key(at), @keys.size - 1 - at, @limit, @base)
 }
 
 fn Items.key(self, at: Size) -> [u8] { @keys[at] else panic("only a key that can stay is chained") }
+
+// The claims are written in terms of these definitions.
+
+internal spec fn Items.has_key(self, at: Int) -> Bool {
+  0 <= at < @keys.size and @keys[at] is not none
+}
+
+internal spec fn Items.digits(self, at: Int) -> [u8] {
+  if 0 <= at < @keys.size and @keys[at] is some(key) { key } else { [] }
+}
+
+// A key's number among those within the limit, minus its item's position.
+internal spec fn Items.slack(self, at: Int) -> Int {
+  opaque
+
+  value(@digits(at), @limit, @base) - at
+}
+
+internal spec fn Items.has_room_before(self, at: Int) -> Bool {
+  opaque
+
+  position(@digits(at), @base) - at >= room.first_within(@limit, @base)
+}
+
+internal spec fn Items.has_room_after(self, at: Int) -> Bool {
+  opaque
+
+  position(@digits(at), @base) + (@keys.size - 1 - at) <= room.last_within(@limit, @base)
+}
+
+// Whether these items form a chain that leaves room for all of the others. No items always do.
+internal spec fn Items.is_allowed(self, kept: [Size]) -> Bool {
+  (every at in kept { @has_key(at) })
+    and (every n in 1..kept.size {
+      kept[n - 1] < kept[n] and @slack(kept[n - 1]) <= @slack(kept[n])
+    })
+    and (kept.is_empty() or (@has_room_before(kept[0]) and @has_room_after(kept[kept.size - 1])))
+}
+
+// Whether one choice keeps more items than another, or as many with none of them later.
+internal spec fn is_no_worse(kept: [Size], other: [Size]) -> Bool {
+  kept.size > other.size
+    or (kept.size == other.size and every n in 0..kept.size { kept[n] <= other[n] })
+}

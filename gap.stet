@@ -66,6 +66,7 @@ internal fn fits_between(lower: [u8], upper: [u8], count: Count, limit: Int, bas
   proved require is_key(lower, base) and is_key(upper, base) and lower < upper
   proved require max(lower.size, upper.size) <= limit
   claim never panics
+  claim terminates
   claim result == (value(upper, limit, base) - value(lower, limit, base) > count)
 
   proof room_grows_past_bounds(lower, upper, limit, base)
