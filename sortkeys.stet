@@ -4,11 +4,14 @@
 
 pub module
 
+part proofs/sortkeys
+
 import ./alphabet as alphabets
 import ./choice
 import ./ends
 import ./format
 import ./gap
+import ./numbers
 import ./positions
 
 pub type Alphabet = alphabets.Alphabet
@@ -144,14 +147,27 @@ pub fn check(key: Str, alphabet: Alphabet = base62) fails Flaw uses nothing {
 // repaired list has more characters than that.
 pub fn repair(keys: [Text?], alphabet: Alphabet = base62, limit: Int? = none) -> List<Change>
     fails BadLimit uses nothing {
-  changes = refill(keys, items_of(keys, alphabet, limit).kept_positions(), alphabet)
+  spec most = limit else Int.max_value()
+  claim never panics
+  claim terminates
+  claim if limit is none or keys.is_empty() { succeeds }
+  claim if succeeds { is_sound(saved(keys, result), alphabet, most) }
+  claim if succeeds { is_repair(result, keys, alphabet, most) }
+
+  items = items_of(keys, alphabet, limit)
+  kept = items.kept_positions()
+  proof chain_has_good_bounds(items, kept, keys, alphabet)
+  changes = refill(keys, kept, alphabet)
+  proof refill_is_repair(changes, kept, keys, alphabet, most)
 
   // Keys are only kept where they leave room, but keeping none of them may not fit either.
-  if limit is some(most) and changes.any(change => change.key.size > most) { fail :too_small }
+  if limit is some(size) and changes.any(change => change.key.size > size) { fail :too_small }
   changes
 }
 
 fn items_of(keys: [Text?], alphabet: Alphabet, limit: Int?) -> choice.Items {
+  claim result.limit == (limit else Int.max_value()) and are_items_of(result, keys, alphabet)
+
   // No text is as long as the largest Int, so that's the same as no limit.
   most = limit else Int.max_value()
   choice.Items.new(keys.map(key => keepable(key, alphabet, most)), most, alphabet.base())
@@ -172,15 +188,34 @@ fn keepable(key: Str?, alphabet: Alphabet, limit: Int) -> List<u8>? {
 
 // Gives a batch to each run of the items that aren't kept.
 fn refill(keys: [Text?], kept: [Size], alphabet: Alphabet) -> List<Change> {
+  proved require can_stay(kept, keys, alphabet)
+  claim is_refill(result, kept, kept.size + 1, keys, alphabet)
+
   var changes = List<Change>()
   for run in 0..kept.size + 1 {
+    invariant is_refill(changes, kept, run, keys, alphabet)
+    invariant changes.size <= min(run_start(kept, run, keys.size), keys.size)
+
     from = if run == 0 { 0 } else { kept[run - 1] + 1 }
     to = if run == kept.size { keys.size } else { kept[run] }
+    prove from == run_start(kept, run, keys.size) and to == run_end(kept, run, keys.size)
+    proof if from == to {
+      refill_grows(changes, changes, [], kept, run, keys, alphabet)
+    }
+
     if from == to { continue }
     lower: Str? = if from == 0 { none } else { keys[from - 1] }
     upper: Str? = if to == keys.size { none } else { keys[to] }
     made = batch(lower, upper, to - from, alphabet) catch _ { panic("kept keys are good bounds") }
-    for offset, key in take made { changes.push(Change { position: from + offset, key }) }
+    spec before = changes
+    spec batched = made
+    for offset, key in take made {
+      invariant is_extended(changes, before, batched[..offset], from)
+
+      changes.push(Change { position: from + offset, key })
+    }
+
+    proof refill_grows(changes, before, batched, kept, run, keys, alphabet)
   }
 
   changes
@@ -290,6 +325,91 @@ pub spec fn end_size_limit(bound: Str?, count: Int, alphabet: Alphabet) -> Int {
 // How many whole parts a key's own is above the middle one. positions.stet numbers them.
 pub spec fn position(key: [u8], alphabet: Alphabet) -> Int {
   positions.position(alphabet.digits_of(key), alphabet.base())
+}
+
+// A list's keys once these changes are saved.
+pub spec fn saved(keys: [Text?], changes: [Change]) -> [Text?] {
+  range_list(0, keys.size)
+    .map(at => if changes.first_where(change => change.position == at) is some(change) {
+      some(change.key)
+    } else {
+      key_at(keys, at)
+    })
+}
+
+// Whether every item has a valid key that's within the limit, and sorts after the one before.
+pub spec fn is_sound(keys: [Text?], alphabet: Alphabet, limit: Int) -> Bool {
+  every at in 0..keys.size {
+    keys[at] is some(key)
+      and is_key(key.bytes, alphabet)
+      and key.size <= limit
+      and is_between(key, key_at(keys, at - 1), none)
+  }
+}
+
+// The positions that no change names, in order.
+pub spec fn unchanged(changes: [Change], size: Int) -> [Int] {
+  range_list(0, size).filter(at => not is_changed(changes, at))
+}
+
+// Whether the rules allow these changes: they're in order of position, they make the list sound,
+// and each run of them is the batch between the keys that stay on either side.
+pub spec fn is_repair(changes: [Change], keys: [Text?], alphabet: Alphabet, limit: Int) -> Bool {
+  kept = unchanged(changes, keys.size)
+  are_in_order(changes, keys.size)
+    and is_sound(saved(keys, changes), alphabet, limit)
+    and every run in 0..=kept.size {
+      holds_batch(
+        changes,
+        run_start(kept, run, keys.size),
+        run_end(kept, run, keys.size),
+        keys,
+        alphabet,
+      )
+    }
+}
+
+spec fn is_changed(changes: [Change], at: Int) -> Bool {
+  changes.any(change => change.position == at)
+}
+
+spec fn are_in_order(changes: [Change], size: Int) -> Bool {
+  every j in 0..changes.size {
+    changes[j].position < size and every i in 0..j { changes[i].position < changes[j].position }
+  }
+}
+
+// Whether the changes to a range of positions are the batch between the keys just outside it.
+spec fn holds_batch(
+  changes: [Change],
+  from: Int,
+  to: Int,
+  keys: [Text?],
+  alphabet: Alphabet,
+) -> Bool {
+  every change in changes {
+    if from <= change.position < to {
+      is_placed(
+        change.key.bytes,
+        change.position - from,
+        to - from,
+        key_at(keys, from - 1),
+        key_at(keys, to),
+        alphabet,
+      )
+    }
+  }
+}
+
+// There's a run, which may be empty, before each kept item and after the last.
+spec fn run_start(kept: [Int], run: Int, size: Int) -> Int {
+  if run <= 0 { 0 } else { run_end(kept, run - 1, size) + 1 }
+}
+
+spec fn run_end(kept: [Int], run: Int, size: Int) -> Int { kept.get(run) else size }
+
+spec fn key_at(keys: [Text?], at: Int) -> Text? {
+  if 0 <= at < keys.size { keys[at] } else { none }
 }
 
 // What's true of a batch's digits is true of its texts.
