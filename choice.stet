@@ -214,7 +214,7 @@ internal spec fn Items.is_allowed(self, kept: [Size]) -> Bool {
 }
 
 // Whether one choice keeps more items than another, or as many with none of them later.
-internal spec fn is_no_worse(kept: [Size], other: [Size]) -> Bool {
+internal spec fn is_no_worse(kept: [Int], other: [Int]) -> Bool {
   kept.size > other.size
     or (kept.size == other.size and every n in 0..kept.size { kept[n] <= other[n] })
 }

@@ -4,7 +4,7 @@
 
 pub module
 
-part proofs/sortkeys
+part proofs/fewest, proofs/sortkeys
 
 import ./alphabet as alphabets
 import ./choice
@@ -13,6 +13,7 @@ import ./format
 import ./gap
 import ./numbers
 import ./positions
+import ./room
 
 pub type Alphabet = alphabets.Alphabet
 pub type BadAlphabet = alphabets.BadAlphabet
@@ -153,12 +154,32 @@ pub fn repair(keys: [Text?], alphabet: Alphabet = base62, limit: Int? = none) ->
   claim if limit is none or keys.is_empty() { succeeds }
   claim if succeeds { is_sound(saved(keys, result), alphabet, most) }
   claim if succeeds { is_repair(result, keys, alphabet, most) }
+  claim if is_sound(keys, alphabet, most) { succeeds and result.is_empty() }
+
+  // It's only refused if the rules allow nothing, and nothing that they allow is better.
+  claim every other: List<Change> {
+    if is_repair(other, keys, alphabet, most) {
+      succeeds
+        and result.size <= other.size
+        and choice.is_no_worse(unchanged(result, keys.size), unchanged(other, keys.size))
+    }
+  }
 
   items = items_of(keys, alphabet, limit)
   kept = items.kept_positions()
   proof chain_has_good_bounds(items, kept, keys, alphabet)
   changes = refill(keys, kept, alphabet)
   proof refill_is_repair(changes, kept, keys, alphabet, most)
+  prove every other: List<Change> {
+    if is_repair(other, keys, alphabet, most) { is_as_good(changes, other, keys.size, most) }
+  } by {
+    refill_is_best(changes, other, items, kept, keys, alphabet)
+  }
+
+  proof if is_sound(keys, alphabet, most) {
+    nothing_repairs_a_sound_list(keys, alphabet, most)
+    refill_is_best(changes, [], items, kept, keys, alphabet)
+  }
 
   // Keys are only kept where they leave room, but keeping none of them may not fit either.
   if limit is some(size) and changes.any(change => change.key.size > size) { fail :too_small }

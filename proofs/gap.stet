@@ -51,6 +51,18 @@ proof fn point_is_between(lower: [u8], key: [u8], upper: [u8], width: Int, base:
 }
 
 // Whole parts grow away from the middle, so one between two others is no longer than both.
+proof fn whole_is_short(lower: [u8], key: [u8], upper: [u8], base: Base) {
+  require is_key(lower, base), is_key(key, base), is_key(upper, base), lower < key, key < upper
+  claim whole_size_of(key, base) <= max(lower.size, upper.size)
+
+  less_past(lower, key, 0)
+  less_past(key, upper, 0)
+  if key[0] == 0 and run_size(lower) < run_size(key) { less_past(lower, key, run_size(lower)) }
+  if key[0] == base - 1 and run_size(upper) < run_size(key) {
+    less_past(key, upper, run_size(upper))
+  }
+}
+
 proof fn point_is_short(lower: [u8], key: [u8], upper: [u8], width: Int, count: Int, base: Base) {
   require is_key(lower, base), is_key(key, base), is_key(upper, base), lower < key, key < upper
   require key.size <= max(width, whole_size_of(key, base))
@@ -61,14 +73,7 @@ proof fn point_is_short(lower: [u8], key: [u8], upper: [u8], width: Int, count: 
 
   claim is_short(key.size, longest, count, base)
 
-  less_past(lower, key, 0)
-  less_past(key, upper, 0)
-  if key[0] == 0 and run_size(lower) < run_size(key) { less_past(lower, key, run_size(lower)) }
-  if key[0] == base - 1 and run_size(upper) < run_size(key) {
-    less_past(key, upper, run_size(upper))
-  }
-
-  prove whole_size_of(key, base) <= longest
+  whole_is_short(lower, key, upper, base)
   if key.size > longest {
     power_grows_with_exponent(base, key.size - longest - 1, width - longest - 1)
   }
@@ -104,4 +109,36 @@ proof fn finer_grids_keep_points(lower: [u8], upper: [u8], coarse: Int, fine: In
     prove value(lower, fine, base) <= value(lower, fine - 1, base) * base + base - 1
     prove rounded_up(upper, fine, base) > (rounded_up(upper, fine - 1, base) - 1) * base
   }
+}
+
+// Where the limit's own grid has room for a batch, the batch needs no finer one.
+internal proof fn share_is_within(
+  key: [u8],
+  index: Int,
+  count: Int,
+  lower: [u8],
+  upper: [u8],
+  limit: Int,
+  base: Base,
+) {
+  require is_key(lower, base), is_key(key, base), is_key(upper, base), lower < key, key < upper
+  require is_at_share(key, index, count, lower, upper, base), max(lower.size, upper.size) <= limit
+  require value(upper, limit, base) - value(lower, limit, base) > count
+  claim key.size <= limit
+
+  prove steps_between(lower, upper, limit, base) > count
+  prove grid_width(lower, upper, count, base) <= limit
+
+  whole_is_short(lower, key, upper, base)
+}
+
+// Keys that are within a limit each have their own point on its grid.
+internal proof fn order_decides_value(lower: [u8], upper: [u8], limit: Int, base: Base) {
+  require is_key(lower, base),
+    is_key(upper, base),
+    lower < upper,
+    max(lower.size, upper.size) <= limit
+  claim value(lower, limit, base) < value(upper, limit, base)
+
+  room_grows_past_bounds(lower, upper, limit, base)
 }
