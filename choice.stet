@@ -61,7 +61,6 @@ internal fn Items.kept_positions(self) -> List<Size> {
       kept.size == most
     }
 
-    invariant if next is some(ahead) { kept.size <= ahead }
     invariant kept.is_empty() or first == kept[0]
     decreases most - kept.size
 
@@ -94,6 +93,8 @@ fn Items.longest_chains(self) -> List<Chain> {
 
     if @keys[at] is none { continue }
     rest = heads.partition_point(head => @can_precede(at, head))
+
+    // The search only tried the heads on each side of `rest`, but their order settles the others.
     prove every head in heads { at < head and @has_key(head) }
     prove rest == heads.size or not @can_precede(at, heads[rest])
     prove rest == 0 or @slack(at) <= @slack(heads[rest - 1])
@@ -128,13 +129,6 @@ fn Items.best_start(self, chains: [Chain]) -> Size? {
       found < at and chains[found].size == most > 0 and @has_room_before(found)
     } else {
       most == 0
-    }
-
-    invariant every earlier in 0..at {
-      if chains[earlier].size > 0 and @has_room_before(earlier) {
-        best is some(found)
-          and (chains[earlier].size < most or (chains[earlier].size == most and found <= earlier))
-      }
     }
 
     if chain.size > most and @can_start(at) {

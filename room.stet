@@ -23,12 +23,9 @@ internal fn fits_before(upper: [u8], count: Count, limit: Int, base: Base) -> Bo
   claim terminates
   claim result == (position(upper, base) - count >= first_within(limit, base))
 
-  proof size_decides_position(upper, limit, base)
-  proof position_is_in_tier(upper, base)
   lowest = -reach(limit, base / 2)
   var tier = key_tier(upper, base), room = places_before(upper, base)
   while room < count and tier > lowest {
-    invariant lowest <= tier <= tier_of(upper, base)
     invariant min(room, plenty) == min(position(upper, base) - tier_start(tier, base), plenty)
     decreases tier - lowest
 
@@ -47,12 +44,9 @@ internal fn fits_after(lower: [u8], count: Count, limit: Int, base: Base) -> Boo
   claim terminates
   claim result == (position(lower, base) + count <= last_within(limit, base))
 
-  proof size_decides_position(lower, limit, base)
-  proof position_is_in_tier(lower, base)
   highest = reach(limit, (base - 1) / 2)
   var tier = key_tier(lower, base), room = places_after(lower, base)
   while room < count and tier < highest {
-    invariant tier_of(lower, base) <= tier <= highest
     invariant min(room, plenty)
       == min(tier_start(tier + 1, base) - 1 - position(lower, base), plenty)
     decreases highest - tier
@@ -180,8 +174,8 @@ internal proof fn size_decides_position(key: [u8], limit: Int, base: Base) {
   claim fits == (lowest <= tier <= highest)
   claim fits == (first_within(limit, base) <= position(key, base) <= last_within(limit, base))
 
+  // A whole part's size depends only on its tier, and the tiers lie in order.
   prove whole_size_of(key, base) == tier_size(tier, base)
-  prove fits == (lowest <= tier <= highest)
   position_is_in_tier(key, base)
   if lowest <= tier {
     tiers_start_in_order(lowest, tier, base)

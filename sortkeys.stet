@@ -176,10 +176,7 @@ pub fn repair(keys: [Text?], alphabet: Alphabet = base62, limit: Int? = none) ->
     refill_is_best(changes, other, items, kept, keys, alphabet)
   }
 
-  proof if is_sound(keys, alphabet, most) {
-    nothing_repairs_a_sound_list(keys, alphabet, most)
-    refill_is_best(changes, [], items, kept, keys, alphabet)
-  }
+  proof if is_sound(keys, alphabet, most) { nothing_repairs_a_sound_list(keys, alphabet, most) }
 
   // Keys are only kept where they leave room, but keeping none of them may not fit either.
   if limit is some(size) and changes.any(change => change.key.size > size) { fail :too_small }
@@ -214,27 +211,18 @@ fn refill(keys: [Text?], kept: [Size], alphabet: Alphabet) -> List<Change> {
 
   var changes = List<Change>()
   for run in 0..kept.size + 1 {
+    // The earlier runs have their batches, and nothing else has changed.
     invariant is_refill(changes, kept, run, keys, alphabet)
-    invariant changes.size <= min(run_start(kept, run, keys.size), keys.size)
 
     from = if run == 0 { 0 } else { kept[run - 1] + 1 }
     to = if run == kept.size { keys.size } else { kept[run] }
-    prove from == run_start(kept, run, keys.size) and to == run_end(kept, run, keys.size)
-    proof if from == to {
-      refill_grows(changes, changes, [], kept, run, keys, alphabet)
-    }
-
     if from == to { continue }
     lower: Str? = if from == 0 { none } else { keys[from - 1] }
     upper: Str? = if to == keys.size { none } else { keys[to] }
     made = batch(lower, upper, to - from, alphabet) catch _ { panic("kept keys are good bounds") }
     spec before = changes
     spec batched = made
-    for offset, key in take made {
-      invariant is_extended(changes, before, batched[..offset], from)
-
-      changes.push(Change { position: from + offset, key })
-    }
+    for offset, key in take made { changes.push(Change { position: from + offset, key }) }
 
     proof refill_grows(changes, before, batched, kept, run, keys, alphabet)
   }

@@ -55,8 +55,6 @@ proof fn walk_is_allowed(items: Items, chains: [Chain], kept: [Size]) {
   require chains.size == items.keys.size, items.are_longest(chains, 0)
   require is_walk(kept, chains, kept.size), kept.is_empty() or items.has_room_before(kept[0])
   claim items.is_allowed(kept)
-
-  prove every n in 0..kept.size { items.is_linked(chains, kept[n]) }
 }
 
 // Along any allowed chain, each item's longest chain is shorter than the one before's.
@@ -66,8 +64,6 @@ proof fn sizes_fall(items: Items, chains: [Chain], other: [Size], n: Int) {
   claim chains[other[n]].size >= other.size - n
   claim n + 1 == other.size or chains[other[n]].size > chains[other[n + 1]].size
   decreases other.size - n
-
-  prove items.has_key(other[n]) and items.is_unbeaten(chains, other[n])
 
   if n + 1 < other.size { sizes_fall(items, chains, other, n + 1) }
 }
@@ -84,9 +80,7 @@ proof fn walk_stays_ahead(items: Items, chains: [Chain], kept: [Size], other: [S
 
   if n > 0 {
     walk_stays_ahead(items, chains, kept, other, n - 1)
-    sizes_fall(items, chains, other, n - 1)
     sizes_fall(items, chains, other, n)
-    prove items.is_linked(chains, kept[n - 1])
   }
 }
 

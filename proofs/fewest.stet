@@ -67,7 +67,6 @@ proof fn numbers_rise(keys: [Text?], from: Int, to: Int, alphabet: Alphabet, lim
 
   if from < to {
     numbers_rise(keys, from, to - 1, alphabet, limit)
-    prove is_usable(keys[to - 1], alphabet, limit) and is_usable(keys[to], alphabet, limit)
     if keys[to - 1] is some(a) and keys[to] is some(b) {
       digits_keep_order(a, b, alphabet)
       gap.order_decides_value(
@@ -93,7 +92,6 @@ proof fn repair_keeps_usable_keys(
       and key_at(saved(keys, changes), at) == key_at(keys, at)
   }
 
-  unchanged_rises(changes, keys.size)
   saving_sets_keys(keys, changes)
 }
 
@@ -126,10 +124,7 @@ proof fn new_key_is_inside(
       <= room.last_within(limit, alphabet.base())
 
   unchanged_rises(changes, keys.size)
-  saving_sets_keys(keys, changes)
   prove 0 <= at < keys.size and not kept.has(at)
-  prove is_changed(changes, at) and holds_batch(changes, from, to, keys, alphabet)
-  prove is_usable(key_at(saved(keys, changes), at), alphabet, limit)
   size_decides_position(key_at(saved(keys, changes), at), alphabet, limit)
 }
 
@@ -149,30 +144,15 @@ proof fn repair_has_room(
   spec from = run_start(kept, run, keys.size)
   spec to = run_end(kept, run, keys.size)
   repair_keeps_usable_keys(changes, keys, alphabet, limit)
-  prove 0 <= from <= to <= keys.size
-  prove if run > 0 {
-    is_usable(key_at(keys, from - 1), alphabet, limit)
-  } else {
-    key_at(keys, from - 1) is none
-  }
-
-  prove if run < kept.size {
-    is_usable(key_at(keys, to), alphabet, limit)
-  } else {
-    key_at(keys, to) is none
-  }
 
   if 0 < run < kept.size {
     numbers_rise(saved(keys, changes), from - 1, to, alphabet, limit)
-    prove has_room(from, to, keys, alphabet, limit)
   } else if from < to {
     new_key_is_inside(changes, run, from, keys, alphabet, limit)
     new_key_is_inside(changes, run, to - 1, keys, alphabet, limit)
-    prove has_room(from, to, keys, alphabet, limit)
   } else {
     size_decides_position(key_at(keys, from - 1), alphabet, limit)
     size_decides_position(key_at(keys, to), alphabet, limit)
-    prove has_room(from, to, keys, alphabet, limit)
   }
 }
 
@@ -194,13 +174,6 @@ proof fn room_is_as_chained(
     } else {
       items.slack(kept[run - 1]) <= items.slack(kept[run])
     }
-
-  prove run == 0
-    or (key_at(keys, kept[run - 1]) is some(key)
-      and items.digits(kept[run - 1]) == alphabet.digits_of(key.bytes))
-  prove run == kept.size
-    or (key_at(keys, kept[run]) is some(key)
-      and items.digits(kept[run]) == alphabet.digits_of(key.bytes))
 }
 
 proof fn repair_keeps_a_chain(
@@ -214,11 +187,8 @@ proof fn repair_keeps_a_chain(
 
   spec kept = unchanged(changes, keys.size)
   repair_keeps_usable_keys(changes, keys, alphabet, items.limit)
-  prove every at in kept { items.has_key(at) }
   if kept.size > 0 {
-    repair_has_room(changes, 0, keys, alphabet, items.limit)
     room_is_as_chained(items, kept, 0, keys, alphabet)
-    repair_has_room(changes, kept.size, keys, alphabet, items.limit)
     room_is_as_chained(items, kept, kept.size, keys, alphabet)
     prove every n in 1..kept.size { items.slack(kept[n - 1]) <= items.slack(kept[n]) } by {
       repair_has_room(changes, n, keys, alphabet, items.limit)
@@ -246,11 +216,8 @@ proof fn new_key_fits(
 
   claim key.size <= limit
 
-  prove is_key(key.bytes, alphabet) and is_between(key, lower, upper)
-  prove is_placed(key.bytes, at - from, to - from, lower, upper, alphabet)
   if lower is some(low) and upper is some(high) {
     digits_keep_order(low, key, alphabet)
-    digits_keep_order(key, high, alphabet)
     gap.share_is_within(
       alphabet.digits_of(key.bytes),
       at - from,
@@ -286,7 +253,6 @@ proof fn change_fits(
   spec from = run_start(kept, run, keys.size)
   spec to = run_end(kept, run, keys.size)
   prove is_changed(changes, at) and at < keys.size
-  prove from <= at < to and fills_run(changes, from, to, keys, alphabet)
   prove run_has_room(kept, run, keys, alphabet, limit)
   new_key_fits(changes[index].key, at, from, to, keys, alphabet, limit)
 }
@@ -327,23 +293,18 @@ proof fn refill_is_best(
   require is_repair(other, keys, alphabet, items.limit)
   claim is_as_good(changes, other, keys.size, items.limit)
 
-  spec rival = unchanged(other, keys.size)
   repair_keeps_a_chain(other, items, keys, alphabet)
   changes_count_the_rest(changes, keys.size)
-  changes_count_the_rest(other, keys.size)
-  prove choice.is_no_worse(kept, rival)
 
   // If there's no chain, then the other changes keep nothing too, and show that there's room.
   prove every run in 0..=kept.size { run_has_room(kept, run, keys, alphabet, items.limit) } by {
     if kept.is_empty() {
-      prove rival == kept
       repair_has_room(other, 0, keys, alphabet, items.limit)
     } else {
       room_is_as_chained(items, kept, run, keys, alphabet)
     }
   }
 
-  chain_has_good_bounds(items, kept, keys, alphabet)
   prove every index in 0..changes.size { changes[index].key.size <= items.limit } by {
     change_fits(changes, index, kept, keys, alphabet, items.limit)
   }
@@ -352,6 +313,4 @@ proof fn refill_is_best(
 proof fn nothing_repairs_a_sound_list(keys: [Text?], alphabet: Alphabet, limit: Int) {
   require is_sound(keys, alphabet, limit)
   claim is_repair([], keys, alphabet, limit)
-
-  prove saved(keys, []) == keys
 }

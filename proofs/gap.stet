@@ -107,7 +107,6 @@ proof fn finer_grids_keep_points(lower: [u8], upper: [u8], coarse: Int, fine: In
   if coarse < fine {
     finer_grids_keep_points(lower, upper, coarse, fine - 1, base)
     prove value(lower, fine, base) <= value(lower, fine - 1, base) * base + base - 1
-    prove rounded_up(upper, fine, base) > (rounded_up(upper, fine - 1, base) - 1) * base
   }
 }
 

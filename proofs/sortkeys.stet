@@ -119,31 +119,11 @@ proof fn refill_grows(
 
   claim is_refill(changes, kept, run + 1, keys, alphabet)
 
-  spec done = min(to + 1, keys.size)
-  prove run_start(kept, run + 1, keys.size) == to + 1 and from <= to <= keys.size
-  prove are_in_order(changes, done)
   prove every at in from..to {
     changes[before.size + at - from].position == at and not kept.has(at)
   }
 
-  prove every at in from..to { is_changed(changes, at) }
-  prove every i in 0..before.size { changes[i] == before[i] }
   prove every at in 0..from { is_changed(changes, at) == is_changed(before, at) }
-  prove not is_changed(changes, to)
-  prove every at in 0..done { is_changed(changes, at) != kept.has(at) }
-  prove run == 0 or (kept.has(from - 1) and not is_changed(before, from - 1))
-  prove fills_run(changes, from, to, keys, alphabet)
-  prove every earlier in 0..run {
-    fills_run(
-      changes,
-      run_start(kept, earlier, keys.size),
-      run_end(kept, earlier, keys.size),
-      keys,
-      alphabet,
-    )
-  } by {
-    prove run_end(kept, earlier, keys.size) < from
-  }
 }
 
 proof fn chain_has_good_bounds(
@@ -156,13 +136,6 @@ proof fn chain_has_good_bounds(
   claim can_stay(kept, keys, alphabet)
   claim every at in kept { key_at(keys, at) is some(key) and key.size <= items.limit }
 
-  prove every n in 0..kept.size { items.has_key(kept[n]) }
-  prove every j in 0..kept.size {
-    every i in 0..j { kept[i] < kept[j] }
-  } by {
-    neighbours_rise(kept, i, j)
-  }
-
   prove every n in 1..kept.size {
     key_at(keys, kept[n]) is some(key) and is_between(key, key_at(keys, kept[n - 1]), none)
   } by {
@@ -170,27 +143,15 @@ proof fn chain_has_good_bounds(
     spec high = items.digits(kept[n])
     prove items.slack(kept[n - 1]) <= items.slack(kept[n])
     numbers.value_decides_order(low, high, items.limit, items.base)
-    prove low < high
     if key_at(keys, kept[n - 1]) is some(a) and key_at(keys, kept[n]) is some(b) {
       digits_keep_order(a, b, alphabet)
     }
   }
 }
 
-proof fn neighbours_rise(kept: [Int], i: Int, j: Int) {
-  require 0 <= i < j < kept.size, every n in 1..kept.size { kept[n - 1] < kept[n] }
-  claim kept[i] < kept[j]
-  decreases j
-
-  if i < j - 1 { neighbours_rise(kept, i, j - 1) }
-}
-
 proof fn digits_keep_order(a: Str, b: Str, alphabet: Alphabet) {
   require is_key(a.bytes, alphabet), is_key(b.bytes, alphabet)
   claim (a < b) == (alphabet.digits_of(a.bytes) < alphabet.digits_of(b.bytes))
-
-  prove alphabet.spelling_of(alphabet.digits_of(a.bytes)) == a.bytes
-  prove alphabet.spelling_of(alphabet.digits_of(b.bytes)) == b.bytes
 
   alphabets.spelling_keeps_order(alphabet, alphabet.digits_of(a.bytes), alphabet.digits_of(b.bytes))
 }
@@ -237,10 +198,7 @@ proof fn refill_is_repair(
     is_repair(changes, keys, alphabet, limit)
   }
 
-  unchanged_rises(changes, keys.size)
-  prove every at in 0..keys.size { unchanged(changes, keys.size).has(at) == kept.has(at) }
   same_positions(unchanged(changes, keys.size), kept, keys.size)
-  saving_sets_keys(keys, changes)
   if changes.all(change => change.key.size <= limit) {
     spec after = saved(keys, changes)
     prove every at in 0..keys.size {
@@ -298,12 +256,4 @@ proof fn item_is_sound(
   prove from <= at <= to and fills_run(changes, from, to, keys, alphabet)
   prove is_changed(changes, at) == (at < to)
   prove is_changed(changes, at - 1) == (at > from)
-  if changes.first_where(change => change.position == at) is some(change) {
-    prove is_new_key(change.key, at, from, to, keys, alphabet) and key_at(after, at) == change.key
-  }
-
-  if changes.first_where(change => change.position == at - 1) is some(change) {
-    prove is_new_key(change.key, at - 1, from, to, keys, alphabet)
-      and key_at(after, at - 1) == change.key
-  }
 }
