@@ -26,15 +26,45 @@ demo/main.stet is a small task board.
 | `between(lower, upper)` | Returns a key strictly between two neighbours. Either or both may be `none`. |
 | `batch(lower, upper, count)` | Returns that many keys, in increasing order. They're evenly spaced in a gap, and consecutive where a bound is `none`. |
 | `check(key)` | Fails with a `Flaw` if a text isn't a key. |
+| `repair(keys)` | Returns the fewest changes that give a list valid keys in its own order. It can also keep every key within a `limit`. |
 | `Alphabet.new(characters)` | Makes an alphabet of two or more ASCII characters, given in ascending byte order, or fails with `BadAlphabet`. |
 
-The first three take an alphabet as an optional last argument. The default is `base62` (0-9, A-Z, a-z), and `base36` (0-9, a-z) suits places that ignore case. `between` and `batch` fail with `BadBounds`, which is `:malformed_lower(flaw)`, `:malformed_upper(flaw)`, `:equal` or `:reversed`. A count below 0 or above 2^48 is the caller's bug, and panics. A batch is built in memory, so put your own limit on a count that comes from outside.
+The first four take an alphabet as an optional next argument. The default is `base62` (0-9, A-Z, a-z), and `base36` (0-9, a-z) suits places that ignore case. `between` and `batch` fail with `BadBounds`, which is `:malformed_lower(flaw)`, `:malformed_upper(flaw)`, `:equal` or `:reversed`. A count below 0 or above 2^48 is the caller's bug, and panics. A batch is built in memory, so put your own limit on a count that comes from outside.
+
+## Repairing a list
+Give `repair` the items' keys in the order that you want the items to have. An entry can be any text, or `none`. It returns a `Change` for each item that needs a new key, with its `position` (from 0) and that `key`, in order of position.
+
+```stet
+import local/sortkeys
+
+fn main() {
+  // Two writers both put an item after V, and both got W0.
+  var keys: List<Text?> = ["V", "W0", "W0", "W1"]
+  for change in sortkeys.repair(keys) { keys[change.position] = change.key }  // 2 gets "W0V"
+
+  // These have to fit a column of 2 characters. Nothing that short fits between V1 and V2, so V2
+  // is rewritten too.
+  changes = sortkeys.repair(["V", "V1", "V1V", "V2", "W0"], limit: 2) catch :too_small {
+    Console.print("the column is too narrow for this list")
+    return
+  }
+
+  for change in changes { Console.print("{change.position}: {change.key}") }  // 2: VL and 3: Vf
+}
+```
+
+**Save the changes together,** as in one transaction, since a new key may equal one that another changed item still holds. If the column has a unique constraint, defer it until they're all saved.
+
+- The keys that stay are valid and strictly increasing. Each run of other items gets the `batch` between the keys that stay on either side.
+- As many keys stay as can, and a tie keeps the item at the first position where the choices differ. So two writers who repair the same list get the same changes.
+- With no limit, a repair never fails, and length plays no part. New keys beside a very long one may be just as long, so give a limit for a list from outside.
+- With a limit, a choice counts only if every key, kept or new, has at most that many characters. If none does, not even keeping nothing, `repair` fails with `BadLimit`, which is `:too_small`. In base62, a limit of 2 is enough for any list of up to 125 items, 3 for 7,813, 4 for 484,469 and 5 for 30 million.
 
 ## Using the keys
 - **Compare them as bytes.** In a database, give the column a binary collation, such as `COLLATE "C"` in Postgres.
 - **Keep one alphabet for a collection.** A key doesn't record which one made it.
-- **Bring your own tie-break.** Two writers who fill the same gap get the same key, so sort by key and then by id. Nothing fits between equal keys, so give one of them a new key before you insert there. Don't add your own suffix to a key, since that can make it malformed.
-- **Use `batch` for several items at once.** A million keys between `V` and `W0` have at most 5 characters. Inserting one at a time into the same narrowing gap adds a character every five or six keys in base62, and up to one for each key in smaller alphabets, so don't limit the column's length.
+- **Bring your own tie-break.** Two writers who fill the same gap get the same key, so sort by key and then by id. Nothing fits between equal keys, so `repair` the list in that order before you insert there. Don't add your own suffix to a key, since that can make it malformed.
+- **Use `batch` for several items at once.** A million keys between `V` and `W0` have at most 5 characters. Inserting one at a time into the same narrowing gap adds a character every five or six keys in base62, and up to one for each key in smaller alphabets, and `between` and `batch` take no limit. If the column's length is limited, check each new key's. When one is too long, put the item in its place with no key, and `repair` the list with that limit.
 - **Appending and prepending stay short.** After a million of either from `V`, a key has 5 characters. Smaller alphabets give longer keys.
 
 A key is a whole part, whose first characters give its length, and then a fraction that doesn't end in the alphabet's first character. format.stet has the details. Keys from other fractional-indexing libraries aren't compatible.
@@ -53,13 +83,21 @@ For every alphabet, pair of bounds and count from 0 to 2^48, as long as memory l
 - A refusal names the first thing that's wrong: the lower bound, then the upper, then their order. The flaw that it or `check` names is one that the text has, and is its first foreign character if there is one.
 - `Alphabet.new` accepts exactly two or more ascending ASCII characters, and otherwise names the first mistake.
 
-The claims are on the calls in sortkeys.stet and alphabet.stet, and the rules about several calls are in proved.stet. They take "valid" to mean what `is_key` in format.stet says. The compiler also checks that `between`, `batch` and `check` use no clock, random numbers or stored state.
+For every list, alphabet and limit, as long as memory lasts:
+- `repair` always finishes without a panic. It's refused exactly when the rules above allow no choice, which is never with no limit or an empty list.
+- Once its changes are saved, every item has a valid key that's within the limit and sorts strictly after the one before.
+- The changes are in order of position, and each run of them is the batch between the keys that stay on either side.
+- No choice that the rules allow has fewer changes. Against one with as many, its first kept item is no later in the list, nor is its second, and so on, which settles a tie.
+- A list that's already sound gets no changes, and so neither does one that has just been repaired with the same alphabet and limit.
+
+The claims are on the calls in sortkeys.stet and alphabet.stet, and the rules about several calls are in proved.stet. They take "valid" to mean what `is_key` in format.stet says. The compiler also checks that `between`, `batch`, `check` and `repair` use no clock, random numbers or stored state.
 
 ## What's only tested
 - That keys are the same as in earlier versions, since a proof can't see a claim change along with the code. tests/pinned.tests has the first version's keys for six alphabets, a checksum of its keys for every size of alphabet, and the characters of `base62` and `base36`.
 - That the default alphabet is `base62`.
 - How fast keys grow in a narrowing gap, beyond the proved limit of one character for each.
+- That a distant limit gives the same repair as none, and the sizes of list that a small limit is enough for. tests/model.tests also compares `repair` with a model that tries every choice.
 - The wording of the error messages.
-- That a million keys, or a bound of a million characters, can be handled in practice. Nothing is proved about time or memory.
+- That a million keys, a bound of a million characters, or a repair of a million items in any order, can be handled in practice. Nothing is proved about time or memory.
 
 A count's range is checked at run time, unless the caller's compiler proves it.

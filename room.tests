@@ -35,3 +35,11 @@ test "the largest batch fits the largest limit" {
   expect fits_before(middle, plenty, Int.max_value(), base)
   expect fits_after(middle, plenty, Int.max_value(), base)
 }
+
+// With no keys kept, half of the others go on each side of the middle one.
+test "each limit is enough for as many items as README.md says" {
+  (limit, items) = each((2, 125), (3, 7_813), (4, 484_469), (5, 30_037_141))
+  side = (items - 1) / 2
+  expect fits_before([31], side, limit, 62) and fits_after([31], side, limit, 62)
+  expect not fits_after([31], side + 1, limit, 62)
+}

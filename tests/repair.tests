@@ -15,6 +15,7 @@ test "an empty list gets no changes, whatever the limit" {
 
 test "of several equal keys, the first stays" {
   expect shown(repair(["V", "W0", "W0", "W0", "W1"])) == "2:W0K 3:W0f"
+  expect shown(repair(["V", "W0", "W0", "W1"])) == "2:W0V"
   expect shown(repair(["5", "5", "60"], Alphabet.new("0123456789"))) == "1:55"
 }
 
