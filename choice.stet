@@ -148,7 +148,14 @@ fn Items.can_precede(self, from: Size, to: Size) -> Bool {
   claim result == (@slack(from) <= @slack(to))
 
   proof value_decides_order(@digits(from), @digits(to), @limit, @base)
-  @key(from) < @key(to) and gap.fits_between(@key(from), @key(to), to - from - 1, @limit, @base)
+  lower = @key(from)
+  upper = @key(to)
+  if lower >= upper { return false }
+  proof gap.distant_limit_has_room(lower, upper, @limit, @base)
+
+  // `fits_between` reads all of both keys, and one long key may be compared with every item.
+  gap.is_distant(@limit, max(lower.size, upper.size))
+    or gap.fits_between(lower, upper, to - from - 1, @limit, @base)
 }
 
 // Whether an item can be kept, with new keys for all of those before it.

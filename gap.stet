@@ -63,22 +63,13 @@ internal fn keys_between(lower: [u8], upper: [u8], count: Count, base: Base) -> 
 
 // Whether `keys_between` would keep within a limit that both bounds are within.
 internal fn fits_between(lower: [u8], upper: [u8], count: Count, limit: Int, base: Base) -> Bool {
-  proved require is_key(lower, base) and is_key(upper, base) and lower < upper
-  proved require max(lower.size, upper.size) <= limit
+  require is_valid(lower, base) and is_valid(upper, base) and lower < upper
+  require max(lower.size, upper.size) <= limit
   claim never panics
   claim terminates
   claim result == (value(upper, limit, base) - value(lower, limit, base) > count)
 
   proof room_grows_past_bounds(lower, upper, limit, base)
-  proof power_grows_with_base(2, base, 49)
-
-  // A count has at most 49 digits in any base. So a distant limit costs nothing, even where the
-  // bounds are long and close together.
-  if limit >= max(lower.size, upper.size) + 49 {
-    proof power_grows_with_exponent(base, 49, limit - max(lower.size, upper.size))
-    return true
-  }
-
   width = coarsest_grid(lower, upper, count, base).width
   proof if width <= limit and count > 0 {
     finer_grids_keep_points(lower, upper, width, limit, base)
@@ -86,6 +77,10 @@ internal fn fits_between(lower: [u8], upper: [u8], count: Count, limit: Int, bas
 
   width <= limit
 }
+
+// Whether a limit has room for any batch between bounds of this size, since a count has at most 49
+// digits in any base.
+internal fn is_distant(limit: Int, longest_bound: Size) -> Bool { limit >= longest_bound + 49 }
 
 fn coarsest_grid(lower: [u8], upper: [u8], count: Count, base: Base) -> Grid {
   require is_valid(lower, base) and is_valid(upper, base) and lower < upper

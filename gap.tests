@@ -41,4 +41,5 @@ test "a batch fits a limit exactly when its keys do" {
 test "the largest batch needs 49 more digits in base 2" {
   expect not fits_between([1, 0, 0], [1, 0, 1], 1 << 48, 3 + 48, 2)
   expect fits_between([1, 0, 0], [1, 0, 1], 1 << 48, 3 + 49, 2)
+  expect not is_distant(3 + 48, 3) and is_distant(3 + 49, 3)
 }

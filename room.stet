@@ -5,7 +5,7 @@
 // the room beside a key is the rest of its own tier, and then each tier out to the last of those.
 
 import ./alphabet { Base }
-import ./format { is_key, middle_digit, top_digit, whole_size, whole_size_of }
+import ./format { is_key, is_valid, middle_digit, top_digit, whole_size, whole_size_of }
 import ./gap { Count }
 import ./numbers { value }
 import ./positions {
@@ -18,7 +18,7 @@ const plenty = 1 << 48
 
 // Whether `keys_before` would keep within a limit that the bound is within.
 internal fn fits_before(upper: [u8], count: Count, limit: Int, base: Base) -> Bool {
-  proved require is_key(upper, base) and upper.size <= limit
+  require is_valid(upper, base) and upper.size <= limit
   claim never panics
   claim terminates
   claim result == (position(upper, base) - count >= first_within(limit, base))
@@ -39,7 +39,7 @@ internal fn fits_before(upper: [u8], count: Count, limit: Int, base: Base) -> Bo
 
 // Whether `keys_after` would keep within a limit that the bound is within.
 internal fn fits_after(lower: [u8], count: Count, limit: Int, base: Base) -> Bool {
-  proved require is_key(lower, base) and lower.size <= limit
+  require is_valid(lower, base) and lower.size <= limit
   claim never panics
   claim terminates
   claim result == (position(lower, base) + count <= last_within(limit, base))

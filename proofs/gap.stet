@@ -141,3 +141,19 @@ internal proof fn order_decides_value(lower: [u8], upper: [u8], limit: Int, base
 
   room_grows_past_bounds(lower, upper, limit, base)
 }
+
+internal proof fn distant_limit_has_room(lower: [u8], upper: [u8], limit: Int, base: Base) {
+  require is_key(lower, base), is_key(upper, base), lower < upper
+
+  spec digits = limit - max(lower.size, upper.size)
+
+  claim if digits >= 49 {
+    value(upper, limit, base) - value(lower, limit, base) > 1 << 48
+  }
+
+  if digits >= 49 {
+    room_grows_past_bounds(lower, upper, limit, base)
+    power_grows_with_base(2, base, 49)
+    power_grows_with_exponent(base, 49, digits)
+  }
+}
