@@ -147,6 +147,7 @@ fn Items.can_precede(self, from: Size, to: Size) -> Bool {
   claim terminates
   claim result == (@slack(from) <= @slack(to))
 
+  // Keys sort as their numbers do, so a pair that is out of order has no room.
   proof value_decides_order(@digits(from), @digits(to), @limit, @base)
   lower = @key(from)
   upper = @key(to)

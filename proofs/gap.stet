@@ -154,6 +154,5 @@ internal proof fn distant_limit_has_room(lower: [u8], upper: [u8], limit: Int, b
   if digits >= 49 {
     room_grows_past_bounds(lower, upper, limit, base)
     power_grows_with_base(2, base, 49)
-    power_grows_with_exponent(base, 49, digits)
   }
 }

@@ -141,7 +141,6 @@ proof fn chain_has_good_bounds(
   } by {
     spec low = items.digits(kept[n - 1])
     spec high = items.digits(kept[n])
-    prove items.slack(kept[n - 1]) <= items.slack(kept[n])
     numbers.value_decides_order(low, high, items.limit, items.base)
     if key_at(keys, kept[n - 1]) is some(a) and key_at(keys, kept[n]) is some(b) {
       digits_keep_order(a, b, alphabet)
@@ -249,7 +248,6 @@ proof fn item_is_sound(
     and key.size <= limit
     and is_between(key, key_at(after, at - 1), none)
 
-  saving_sets_keys(keys, changes)
   spec run = run_of(kept, at)
   spec from = run_start(kept, run, keys.size)
   spec to = run_end(kept, run, keys.size)
