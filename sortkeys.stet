@@ -34,6 +34,24 @@ BadBounds is Shown {
   }
 }
 
+// Why a text can't be a writer's tag.
+pub type BadTag =
+  | empty
+  // The byte at this offset isn't in the alphabet.
+  | foreign_character(Int)
+  // It ends in the alphabet's first character, which a key's fraction can't.
+  | trailing_zero
+
+BadTag is Shown {
+  fn text(self) -> Text {
+    match self {
+      :empty => "the tag is empty"
+      :foreign_character(at) => "the tag's character at byte {at} isn't in the alphabet"
+      :trailing_zero => "the tag ends in the alphabet's first character"
+    }
+  }
+}
+
 // A new key for the item at this position of a list, counting from 0.
 pub data Change { position: Size, key: Text }
 
@@ -73,6 +91,23 @@ pub fn between(lower: Str?, upper: Str?, alphabet: Alphabet = base62) -> Text fa
   claim if succeeds { is_placed(result.bytes, 0, 1, lower, upper, alphabet) }
 
   batch(lower, upper, 1, alphabet)[0]
+}
+
+// Returns a key that sorts strictly between two neighbours and ends with a writer's tag, so that
+// writers with different tags who fill the same gap get different keys. It's the key that `between`
+// gives, followed by the tag, unless that would reach the upper neighbour. Then the tag follows a
+// lower key.
+pub fn between_tagged(lower: Str?, upper: Str?, tag: Str, alphabet: Alphabet = base62) -> Text
+    fails BadBounds | BadTag uses nothing {
+  untagged = between(lower, upper, alphabet)
+  check_tag(tag, alphabet)
+  key = untagged + tag
+
+  // This only happens if the upper bound begins with the untagged key. Padding that key wouldn't
+  // do, since the padding and this tag could spell another writer's tag. So we go below it, where
+  // every tag fits.
+  if upper is some(to) and key >= to { return between(lower, untagged, alphabet) + tag }
+  key
 }
 
 // Returns `count` keys in increasing order, all strictly between two neighbours. Pass none for a
@@ -245,6 +280,12 @@ fn parse(key: Str, alphabet: Alphabet) -> List<u8> fails Flaw {
   digits = alphabet.decode(key) catch foreign { fail :foreign_character(foreign.at) }
   format.check(digits, alphabet.base())
   digits
+}
+
+fn check_tag(tag: Str, alphabet: Alphabet) fails BadTag {
+  digits = alphabet.decode(tag) catch foreign { fail :foreign_character(foreign.at) }
+  last = digits.last() else fail :empty
+  if last == 0 { fail :trailing_zero }
 }
 
 fn known(characters: Str) -> Alphabet {
