@@ -1,5 +1,5 @@
 // Runs large requests through a built program: a million keys, and bounds of a million characters.
-import sortkeys { batch, between }
+import sortkeys { batch, between, between_tagged }
 
 data Wrong { what: Text }
 
@@ -31,4 +31,15 @@ fn main() {
 
   lower = "V" + "z".repeat(million)
   verify("a narrow gap", [lower] + batch(lower, "W0", 10) + ["W0"], 12, million + 2)
+
+  var tagged: List<Text> = ["Va7"]
+  for at in 0..million { tagged.push(between_tagged(tagged[at], none, "a7")) }
+
+  verify("appending with a tag", tagged, million + 1, 7)
+
+  // The untagged key is the upper bound without its last character, so the tag doesn't fit after
+  // it.
+  stem = "V" + "1".repeat(million)
+  key = between_tagged(stem, stem + "11", "z".repeat(million))
+  verify("a long tag in a narrow gap", [stem, key, stem + "11"], 3, 2 * million + 3)
 }

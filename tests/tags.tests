@@ -1,5 +1,6 @@
 // Tries keys that end with a writer's tag.
 import sortkeys { Alphabet, BadBounds, BadTag, base36, between, between_tagged, check, repair }
+import ./helpers { Base, all_keys, key_from, plain_alphabet }
 
 test "a tag follows the key that the request gets without one" {
   expect between_tagged(none, none, "a7") == "Va7"
@@ -73,4 +74,103 @@ test "a refusal says what's wrong with the tag" {
   expect refusal("") == "the tag is empty"
   expect refusal("a-0") == "the tag's character at byte 1 isn't in the alphabet"
   expect refusal("a0") == "the tag ends in the alphabet's first character"
+}
+
+// Expects each of these different tags to get a key of its own that's valid, is in the gap and ends
+// with the tag. Returns how many of them didn't fit after the untagged key.
+fn expect_signed(lower: Text?, upper: Text?, tags: [Text], alphabet: Alphabet) -> Int {
+  untagged = between(lower, upper, alphabet)
+  var keys = Set<Text>(), lowered = 0
+  for tag in tags {
+    key = between_tagged(lower, upper, tag, alphabet)
+    check(key, alphabet)
+    expect key.ends_with(tag)
+    if lower is some(from) { expect from < key }
+    if upper is some(to) { expect key < to }
+    if upper is some(to) and untagged + tag >= to {
+      lowered += 1
+    } else {
+      expect key == untagged + tag
+    }
+
+    keys.add(key)
+  }
+
+  expect keys.size == tags.size
+  lowered
+}
+
+// Returns every tag of up to `size` characters.
+fn all_tags(characters: Str, size: Int) -> List<Text> {
+  var tags = List<Text>(), texts: List<Text> = [""]
+  for _ in 0..size {
+    texts = texts.flat_map(text => characters.char_list().map(next => "{text}{next}"))
+    tags.extend(texts.filter(text => not text.ends_with(characters[..1])))
+  }
+
+  tags
+}
+
+test "every short tag gets a key of its own, in every place among short keys" {
+  (characters, key_size, tag_size) = each(("01", 6, 4), ("abc", 4, 3), ("0123", 3, 2))
+  alphabet = Alphabet.new(characters)
+  bounds = all_keys(characters, key_size)
+  tags = all_tags(characters, tag_size)
+  var lowered = expect_signed(none, none, tags, alphabet)
+  for at, bound in bounds {
+    lowered += expect_signed(bound, none, tags, alphabet)
+    lowered += expect_signed(none, bound, tags, alphabet)
+    for upper in bounds[at + 1..] { lowered += expect_signed(bound, upper, tags, alphabet) }
+  }
+
+  expect lowered > 20
+}
+
+type Piece = List<u8> where it.size <= 12
+type Places = List<u8> where it.size <= 64
+
+// Turns any bytes into a tag of `plain_alphabet(base)`.
+fn tag_from(bytes: [u8], base: Base) -> Text {
+  var digits = bytes.map(byte => u8(Int(byte) % base))
+  if digits.is_empty() or digits.last() == 0 { digits.push(1) }
+  digits.utf8_lossy()
+}
+
+test "writers who crowd into the same gaps keep a list in order" (
+  base: Base,
+  start: Piece,
+  a: Piece,
+  b: Piece,
+  places: Places,
+) {
+  alphabet = plain_alphabet(base)
+
+  // The last tag ends with the first, which is the likeliest way for two keys to be the same.
+  tags = Set.of([tag_from(a, base), tag_from(b, base), tag_from(b + a, base)]).keys()
+  var keys: List<Text> = [key_from(start, base)]
+  for pick in places {
+    place = Int(pick) % (keys.size + 1)
+    lower = copy keys.get(place - 1)
+    upper = copy keys.get(place)
+    _ = expect_signed(lower, upper, tags, alphabet)
+    added = tags.map(tag => between_tagged(lower, upper, tag, alphabet))
+    keys = keys[..place] + added.sorted() + keys[place..]
+  }
+
+  expect repair(keys.map(key => some(key)), alphabet).is_empty()
+}
+
+// A neighbour's tag is part of the bound, so a key above Vzzzz has to repeat all of those z's.
+test "a narrowing gap never runs out, but grows faster with a tag of high characters" {
+  (tag, sizes) =
+    each(("1", [52, 52, 52]), ("01", [53, 53, 53]), ("a7", [63, 53, 78]), ("zzz", [201, 54, 201]))
+  side = each(0..3)
+  var lower = "V", upper = "W0", key = ""
+  for round in 0..300 {
+    key = between_tagged(lower, upper, tag)
+    expect lower < key < upper
+    if side == 0 or (side == 2 and round % 2 == 0) { lower = key } else { upper = key }
+  }
+
+  expect key.size == sizes[side]
 }
