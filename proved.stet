@@ -4,7 +4,8 @@ import ./alphabet as alphabets
 import ./gap
 import ./positions
 import ./sortkeys {
-  Alphabet, base62, between, end_size_limit, is_key, is_placed, is_whole, position,
+  Alphabet, are_good_bounds, base62, between, between_tagged, end_size_limit, is_key, is_placed,
+  is_tag, is_whole, position,
 }
 
 pub type Side = front | back
@@ -78,6 +79,19 @@ pub proof fn whole_keys_sort_by_position(a: [u8], b: [u8], alphabet: Alphabet) {
 
   alphabets.spelling_keeps_order(alphabet, alphabet.digits_of(a), alphabet.digits_of(b))
   positions.positions_follow_order(alphabet.digits_of(a), alphabet.digits_of(b), alphabet.base())
+}
+
+// Two writers with different tags who fill the same gap never get the same key.
+pub proof fn tags_tell_writers_apart(
+  lower: Str?,
+  upper: Str?,
+  one: Str,
+  other: Str,
+  alphabet: Alphabet,
+) {
+  require are_good_bounds(lower, upper, alphabet)
+  require is_tag(one.bytes, alphabet), is_tag(other.bytes, alphabet), one != other
+  claim between_tagged(lower, upper, one, alphabet) != between_tagged(lower, upper, other, alphabet)
 }
 
 spec fn is_near(key: Str, start: Str, steps: Int, alphabet: Alphabet) -> Bool {

@@ -4,7 +4,7 @@
 
 pub module
 
-part proofs/fewest, proofs/sortkeys
+part proofs/fewest, proofs/sortkeys, proofs/tags
 
 import ./alphabet as alphabets
 import ./choice
@@ -99,14 +99,50 @@ pub fn between(lower: Str?, upper: Str?, alphabet: Alphabet = base62) -> Text fa
 // lower key.
 pub fn between_tagged(lower: Str?, upper: Str?, tag: Str, alphabet: Alphabet = base62) -> Text
     fails BadBounds | BadTag uses nothing {
+  claim never panics
+  claim terminates
+  claim succeeds == (are_good_bounds(lower, upper, alphabet) and is_tag(tag.bytes, alphabet))
+  claim if fails BadBounds(reason) { is_first_reason(reason, lower, upper, alphabet) }
+  claim if fails BadTag(flaw) {
+    are_good_bounds(lower, upper, alphabet) and has_tag_flaw(tag.bytes, flaw, alphabet)
+  }
+
+  claim if succeeds {
+    is_key(result.bytes, alphabet) and is_between(result, lower, upper) and result.ends_with(tag)
+  }
+
+  // It's the untagged key and the tag wherever those fit, which they always do at an end.
+  claim if succeeds {
+    plain = between(lower, upper, alphabet)
+    if lower is not none and upper is some(to) and plain.bytes + tag.bytes >= to.bytes {
+      result.bytes == between(lower, plain, alphabet).bytes + tag.bytes and result < plain
+    } else {
+      result.bytes == plain.bytes + tag.bytes
+    }
+  }
+
+  claim if succeeds and lower is some(from) and upper is some(to) {
+    result.size <= max(from.size, to.size) + 1 + tag.size
+  }
+
   untagged = between(lower, upper, alphabet)
   check_tag(tag, alphabet)
   key = untagged + tag
+  proof tag_makes_a_key(untagged.bytes, tag.bytes, alphabet)
 
   // This only happens if the upper bound begins with the untagged key. Padding that key wouldn't
   // do, since the padding and this tag could spell another writer's tag. So we go below it, where
   // every tag fits.
-  if upper is some(to) and key >= to { return between(lower, untagged, alphabet) + tag }
+  if upper is some(to) and key >= to {
+    proof only_a_prefix_is_passed(untagged.bytes, tag.bytes, to.bytes)
+    proof prefix_is_in_a_gap(untagged, lower, to, alphabet)
+    below = between(lower, untagged, alphabet)
+    proof lower_key_is_no_prefix(below, untagged, lower, to, alphabet)
+    proof only_a_prefix_is_passed(below.bytes, tag.bytes, untagged.bytes)
+    proof tag_makes_a_key(below.bytes, tag.bytes, alphabet)
+    return below + tag
+  }
+
   key
 }
 
@@ -283,6 +319,9 @@ fn parse(key: Str, alphabet: Alphabet) -> List<u8> fails Flaw {
 }
 
 fn check_tag(tag: Str, alphabet: Alphabet) fails BadTag {
+  claim succeeds == is_tag(tag.bytes, alphabet)
+  claim if fails flaw { has_tag_flaw(tag.bytes, flaw, alphabet) }
+
   digits = alphabet.decode(tag) catch foreign { fail :foreign_character(foreign.at) }
   last = digits.last() else fail :empty
   if last == 0 { fail :trailing_zero }
@@ -335,6 +374,20 @@ pub spec fn is_first_reason(
       is_lower_valid and upper is some(to) and has_flaw(to.bytes, flaw, alphabet)
     :equal => are_both_valid and lower is some(from) and upper is some(to) and from == to
     :reversed => are_both_valid and lower is some(from) and upper is some(to) and from > to
+  }
+}
+
+// Whether a text is one or more characters of the alphabet, and doesn't end in its first.
+pub spec fn is_tag(text: [u8], alphabet: Alphabet) -> Bool {
+  not text.is_empty() and alphabet.covers(text) and not text.ends_with(alphabet.spelling_of([0]))
+}
+
+// Whether this is what's wrong with a tag. A foreign character comes before a bad ending.
+pub spec fn has_tag_flaw(text: [u8], flaw: BadTag, alphabet: Alphabet) -> Bool {
+  match flaw {
+    :empty => text.is_empty()
+    :foreign_character(at) => alphabet.is_first_foreign(text, at)
+    :trailing_zero => alphabet.covers(text) and text.ends_with(alphabet.spelling_of([0]))
   }
 }
 

@@ -156,3 +156,45 @@ internal proof fn distant_limit_has_room(lower: [u8], upper: [u8], limit: Int, b
     power_grows_with_base(2, base, 49)
   }
 }
+
+// If a shorter key that begins a gap's key were in the gap too, a coarser grid would have had room.
+internal proof fn no_prefix_fits(lower: [u8], prefix: [u8], key: [u8], upper: [u8], base: Base) {
+  require is_key(lower, base), is_key(prefix, base), is_key(key, base), is_key(upper, base)
+  require is_at_share(key, 0, 1, lower, upper, base), prefix.is_prefix_of(key), prefix != key
+  claim not (lower < prefix and prefix < upper)
+
+  if lower < prefix and prefix < upper {
+    prefix_has_same_whole(prefix, key, base)
+    prove prefix.size < grid_width(lower, upper, 1, base)
+    key_is_a_point(lower, prefix, upper, base)
+    coarser_grids_are_full(lower, upper, prefix.size, base)
+  }
+}
+
+proof fn coarser_grids_are_full(lower: [u8], upper: [u8], width: Int, base: Base) {
+  require 0 <= width < grid_width(lower, upper, 1, base)
+  claim steps_between(lower, upper, width, base) <= 1
+
+  prove range_list(0, max(lower.size, upper.size) + 3)[width] == width
+}
+
+// A key in a gap is a point between the bounds, on the grid of its own size.
+proof fn key_is_a_point(lower: [u8], key: [u8], upper: [u8], base: Base) {
+  require is_key(lower, base), is_key(key, base), is_key(upper, base), lower < key, key < upper
+  claim steps_between(lower, upper, key.size, base) >= 2
+
+  value_decides_order(key, lower, key.size, base)
+  value_decides_order(upper, key, key.size, base)
+  if value(lower, key.size, base) == value(key, key.size, base) {
+    same_value(lower, key, key.size, base)
+    if lower.size <= key.size {
+      one_key_has_a_value(lower, key, key.size, base)
+    } else {
+      less_past(lower, key, key.size)
+    }
+  }
+
+  if value(upper, key.size, base) == value(key, key.size, base) and ends_by(upper, key.size) {
+    one_key_has_a_value(key, upper, key.size, base)
+  }
+}

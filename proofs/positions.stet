@@ -195,3 +195,12 @@ internal proof fn positions_follow_order(a: [u8], b: [u8], base: Base) {
     same_value(a[lead..], b[lead..], a.size - lead, base)
   }
 }
+
+internal proof fn prefix_has_same_position(key: [u8], longer: [u8], base: Base) {
+  require is_key(key, base), is_key(longer, base), key.is_prefix_of(longer)
+  claim position(key, base) == position(longer, base)
+
+  prefix_has_same_whole(key, longer, base)
+  spec lead = lead_size(key, base)
+  same_value(key[lead..], longer[lead..], whole_size_of(key, base) - lead, base)
+}
