@@ -128,10 +128,3 @@ internal spec fn are_rising_keys(keys: [List<u8>], base: Int) -> Bool {
     is_key(keys[j], base) and every i in 0..j { keys[i] < keys[j] }
   }
 }
-
-// A key that begins with another key has the same whole part.
-internal proof fn prefix_has_same_whole(key: [u8], longer: [u8], base: Base) {
-  require is_key(key, base), key.is_prefix_of(longer)
-  claim whole_size_of(longer, base) == whole_size_of(key, base)
-  claim if key[0] == 0 or key[0] == base - 1 { run_size(longer) == run_size(key) }
-}

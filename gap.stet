@@ -7,9 +7,7 @@
 part proofs/gap
 
 import ./alphabet { Base, are_digits }
-import ./format {
-  are_rising_keys, completed, is_key, is_valid, prefix_has_same_whole, run_size, whole_size_of,
-}
+import ./format { are_rising_keys, completed, is_key, is_valid, run_size, whole_size_of }
 import ./numbers {
   digit_decides_order, ends_by, one_digit_changed, rounded_up, same_value, value,
   value_decides_order, value_is_in_range, value_of_nothing,

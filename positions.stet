@@ -9,7 +9,7 @@
 part proofs/positions
 
 import ./alphabet { Base, are_digits }
-import ./format { is_key, prefix_has_same_whole, run_size, whole_size_of }
+import ./format { is_key, run_size, whole_size_of }
 import ./numbers { digit, same_value, value, value_decides_order, value_is_in_range }
 
 // The position of a key's whole part.

@@ -137,9 +137,10 @@ pub fn between_tagged(lower: Str?, upper: Str?, tag: Str, alphabet: Alphabet = b
     proof only_a_prefix_is_passed(untagged.bytes, tag.bytes, to.bytes)
     proof prefix_is_in_a_gap(untagged, lower, to, alphabet)
     below = between(lower, untagged, alphabet)
+
+    // The untagged key doesn't begin with this one, so no tag can carry this one up to it.
     proof lower_key_is_no_prefix(below, untagged, lower, to, alphabet)
     proof only_a_prefix_is_passed(below.bytes, tag.bytes, untagged.bytes)
-    proof tag_makes_a_key(below.bytes, tag.bytes, alphabet)
     return below + tag
   }
 

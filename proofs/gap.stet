@@ -164,8 +164,6 @@ internal proof fn no_prefix_fits(lower: [u8], prefix: [u8], key: [u8], upper: [u
   claim not (lower < prefix and prefix < upper)
 
   if lower < prefix and prefix < upper {
-    prefix_has_same_whole(prefix, key, base)
-    prove prefix.size < grid_width(lower, upper, 1, base)
     key_is_a_point(lower, prefix, upper, base)
     coarser_grids_are_full(lower, upper, prefix.size, base)
   }
@@ -184,7 +182,6 @@ proof fn key_is_a_point(lower: [u8], key: [u8], upper: [u8], base: Base) {
   claim steps_between(lower, upper, key.size, base) >= 2
 
   value_decides_order(key, lower, key.size, base)
-  value_decides_order(upper, key, key.size, base)
   if value(lower, key.size, base) == value(key, key.size, base) {
     same_value(lower, key, key.size, base)
     if lower.size <= key.size {

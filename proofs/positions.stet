@@ -200,7 +200,6 @@ internal proof fn prefix_has_same_position(key: [u8], longer: [u8], base: Base) 
   require is_key(key, base), is_key(longer, base), key.is_prefix_of(longer)
   claim position(key, base) == position(longer, base)
 
-  prefix_has_same_whole(key, longer, base)
   spec lead = lead_size(key, base)
   same_value(key[lead..], longer[lead..], whole_size_of(key, base) - lead, base)
 }

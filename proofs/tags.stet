@@ -6,27 +6,12 @@ part of sortkeys
 proof fn tag_makes_a_key(key: [u8], tag: [u8], alphabet: Alphabet) {
   require is_key(key, alphabet), is_tag(tag, alphabet)
   claim is_key(key + tag, alphabet) and key < key + tag
-
-  format.prefix_has_same_whole(
-    alphabet.digits_of(key),
-    alphabet.digits_of(key + tag),
-    alphabet.base(),
-  )
-  less_past(key, key + tag, key.size)
 }
 
 // A tag can only carry a key up to a bound that begins with that key.
 proof fn only_a_prefix_is_passed(key: [u8], tag: [u8], bound: [u8]) {
   require key < bound
   claim key + tag < bound or (key.size < bound.size and key.is_prefix_of(bound))
-
-  spec shared = min(key.size, bound.size)
-  if key[..shared] == bound[..shared] {
-    less_past(key, bound, shared)
-  } else {
-    less_before(key, bound, shared)
-    less_before(key + tag, bound, shared)
-  }
 }
 
 // With no lower bound, a key has another whole part than the upper bound, so it can't begin it.
