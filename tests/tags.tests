@@ -1,5 +1,7 @@
 // Tries keys that end with a writer's tag.
-import sortkeys { Alphabet, BadBounds, BadTag, base36, between, between_tagged, check, repair }
+import sortkeys {
+  Alphabet, BadBounds, BadTag, base36, batch, between, between_tagged, check, repair,
+}
 import ./helpers { Base, all_keys, key_from, plain_alphabet }
 
 test "a tag follows the key that the request gets without one" {
@@ -12,12 +14,29 @@ test "two writers who fill one gap get different keys, with room between them" {
   expect between_tagged("V", "W0", "ann") == "VVann"
   expect between_tagged("V", "W0", "joe") == "VVjoe"
   expect between_tagged("VVann", "VVjoe", "cy") == "VVfcy"
+  expect between_tagged("VVann", "VVjoe", "eve") == "VVfeve"
 }
 
 test "tags don't pile up at the ends of a list" {
   expect between_tagged("Va7", none, "a7") == "W0a7"
   expect between_tagged("W0a7", none, "a7") == "W1a7"
   expect between_tagged(none, "Va7", "a7") == "Uza7"
+}
+
+test "a long run of tagged appends and prepends gets the untagged keys, each with one tag" {
+  (characters, tag) = each(("01", "01"), ("01", "111"), ("0123456789", "07"), ("abc", "cc"))
+  alphabet = Alphabet.new(characters)
+  middle = between(none, none, alphabet)
+  var first = middle + tag, last = middle + tag
+  for key in batch(middle, none, 1000, alphabet) {
+    last = between_tagged(last, none, tag, alphabet)
+    expect last == key + tag
+  }
+
+  for key in batch(none, middle, 1000, alphabet).reversed() {
+    first = between_tagged(none, first, tag, alphabet)
+    expect first == key + tag
+  }
 }
 
 test "a tagged key is an ordinary key" {
