@@ -24,12 +24,40 @@ demo/main.stet is a small task board.
 | Call | What it does |
 |-|-|
 | `between(lower, upper)` | Returns a key strictly between two neighbours. Either or both may be `none`. |
+| `between_tagged(lower, upper, tag)` | Returns such a key that ends with a writer's tag, so that two writers who fill the same gap get different keys. |
 | `batch(lower, upper, count)` | Returns that many keys, in increasing order. They're evenly spaced in a gap, and consecutive where a bound is `none`. |
 | `check(key)` | Fails with a `Flaw` if a text isn't a key. |
 | `repair(keys)` | Returns the fewest changes that give a list valid keys in its own order. It can also keep every key within a `limit`. |
 | `Alphabet.new(characters)` | Makes an alphabet of two or more ASCII characters, given in ascending byte order, or fails with `BadAlphabet`. |
 
-The first four take an alphabet as an optional next argument. The default is `base62` (0-9, A-Z, a-z), and `base36` (0-9, a-z) suits places that ignore case. `between` and `batch` fail with `BadBounds`, which is `:malformed_lower(flaw)`, `:malformed_upper(flaw)`, `:equal` or `:reversed`. A count below 0 or above 2^48 is the caller's bug, and panics. A batch is built in memory, so put your own limit on a count that comes from outside.
+The first five take an alphabet as an optional next argument. The default is `base62` (0-9, A-Z, a-z), and `base36` (0-9, a-z) suits places that ignore case. `between` and `batch` fail with `BadBounds`, which is `:malformed_lower(flaw)`, `:malformed_upper(flaw)`, `:equal` or `:reversed`. A count below 0 or above 2^48 is the caller's bug, and panics. A batch is built in memory, so put your own limit on a count that comes from outside.
+
+## Several writers
+`between` gives the same key to everyone who fills the same gap. So give each writer a tag of its own, and call `between_tagged`. It returns the key that `between` would, followed by the tag. That's an ordinary key afterwards.
+
+```stet
+import local/sortkeys
+
+fn main() {
+  // Ann and Joe each put an item between V and W0, and neither has seen the other's.
+  ann = sortkeys.between_tagged("V", "W0", "ann")  // "VVann"
+  joe = sortkeys.between_tagged("V", "W0", "joe")  // "VVjoe"
+
+  // There's room between their items, with no repair.
+  eve = sortkeys.between_tagged(ann, joe, "eve")   // "VVfeve"
+  Console.print("{ann} {eve} {joe}")
+}
+```
+
+**If that key would reach or pass the upper bound, the tag follows a lower key:** the one between the lower bound and the untagged key. Between `Uza7` and `Va7`, the untagged key is `V`, but `Vjoe` would sort after `Va7`, so `joe` gets `Uznjoe`. This only happens when the upper bound begins with the untagged key. So don't count on one gap's keys sorting in the order of their tags.
+
+To choose a tag:
+- **Use one or more characters of the alphabet, and don't end with its first,** which is `0` in base62 and base36. Any other tag fails with `BadTag`, which is `:empty`, `:foreign_character(at)` or `:trailing_zero`. Bad bounds fail first, with `BadBounds`.
+- **Give each writer a different one.** Two devices or tabs that write at the same time are two writers, even if they have one user. If an id may end in `0`, add the same last character to every id, as in `"{id}x"`. Don't strip the zeros, or writers 1 and 10 would share a tag.
+- **Make them all the same length, if you can.** Different tags always get different keys in the same gap. But writers who see different neighbours can get the same key if one's tag ends with the other's, as `Va` ends with `a`.
+- **Keep them short.** A tag adds its length to the key. Tags don't pile up as you append or prepend, but they can in a narrowing gap, where a new key may have to repeat some of its neighbour's tag. After 300 inserts, each just after the last, a key has 63 characters with the tag `a7`, and 201 with `zzz`.
+
+`batch` and `repair` take no tag.
 
 ## Repairing a list
 Give `repair` the items' keys in the order that you want the items to have. An entry can be any text, or `none`. It returns a `Change` for each item that needs a new key, with its `position` (from 0) and that `key`, in order of position.
@@ -38,7 +66,7 @@ Give `repair` the items' keys in the order that you want the items to have. An e
 import local/sortkeys
 
 fn main() {
-  // Two writers both put an item after V, and both got W0.
+  // Two writers with no tags both put an item after V, and both got W0.
   var keys: List<Text?> = ["V", "W0", "W0", "W1"]
   for change in sortkeys.repair(keys) { keys[change.position] = change.key }  // 2 gets "W0V"
 
@@ -63,9 +91,10 @@ fn main() {
 ## Using the keys
 - **Compare them as bytes.** In a database, give the column a binary collation, such as `COLLATE "C"` in Postgres.
 - **Keep one alphabet for a collection.** A key doesn't record which one made it.
-- **Bring your own tie-break.** Two writers who fill the same gap get the same key, so sort by key and then by id. Nothing fits between equal keys, so `repair` the list in that order before you insert there. Don't add your own suffix to a key, since that can make it malformed.
-- **Use `batch` for several items at once.** A million keys between `V` and `W0` have at most 5 characters. Inserting one at a time into the same narrowing gap adds a character every five or six keys in base62, and up to one for each key in smaller alphabets, and `between` and `batch` take no limit. If the column's length is limited, check each new key's. When one is too long, put the item in its place with no key, and `repair` the list with that limit.
-- **Appending and prepending stay short.** After a million of either from `V`, a key has 5 characters. Smaller alphabets give longer keys.
+- **Use tags, or bring your own tie-break.** Writers with different tags who fill the same gap need none. Keys can still be equal if they come from `between`, `batch` or `repair`, or if one tag fills the same gap twice. If that can happen, sort by key and then by id. Nothing fits between equal keys, so `repair` the list in that order before you insert there.
+- **Don't add a suffix to a key yourself.** That can make it malformed, or move it past its neighbour. Pass the suffix to `between_tagged`, which prevents both.
+- **Use `batch` for several items at once.** A million keys between `V` and `W0` have at most 5 characters. Inserting one at a time into the same narrowing gap adds a character every five or six keys in base62, and up to one for each key in smaller alphabets, and only `repair` takes a limit. If the column's length is limited, check each new key's. When one is too long, put the item in its place with no key, and `repair` the list with that limit.
+- **Appending and prepending stay short.** After a million of either from `V`, a key has 5 characters, plus any tag. Smaller alphabets give longer keys.
 
 A key is a whole part, whose first characters give its length, and then a fraction that doesn't end in the alphabet's first character. format.stet has the details. Keys from other fractional-indexing libraries aren't compatible.
 
@@ -83,6 +112,13 @@ For every alphabet, pair of bounds and count from 0 to 2^48, as long as memory l
 - A refusal names the first thing that's wrong: the lower bound, then the upper, then their order. The flaw that it or `check` names is one that the text has, and is its first foreign character if there is one.
 - `Alphabet.new` accepts exactly two or more ascending ASCII characters, and otherwise names the first mistake.
 
+For every alphabet, pair of bounds and tag, as long as memory lasts:
+- `between_tagged` always finishes without a panic. It succeeds exactly when `between` would and the tag is valid. A refusal names what's wrong with the bounds, as above, or else the tag's flaw, which is its first foreign character if it has one.
+- Its key is valid, is strictly within its bounds, and ends with the tag.
+- Two different tags never get the same key for the same bounds.
+- The key is `between`'s followed by the tag whenever that sorts before the upper bound, and always if a bound is missing. Otherwise it's the key between the lower bound and `between`'s, followed by the tag.
+- With both bounds given, the key is longer than the longer bound by at most the tag and one more character.
+
 For every list, alphabet and limit, as long as memory lasts:
 - `repair` always finishes without a panic. It's refused exactly when the rules above allow no choice, which is never with no limit or an empty list.
 - Once its changes are saved, every item has a valid key that's within the limit and sorts strictly after the one before.
@@ -90,14 +126,15 @@ For every list, alphabet and limit, as long as memory lasts:
 - No choice that the rules allow has fewer changes. Against one with as many, its first kept item is no later in the list, nor is its second, and so on, which settles a tie.
 - A list that's already sound gets no changes, and so neither does one that has just been repaired with the same alphabet and limit.
 
-The claims are on the calls in sortkeys.stet and alphabet.stet, and the rules about several calls are in proved.stet. They take "valid" to mean what `is_key` in format.stet says. The compiler also checks that `between`, `batch`, `check` and `repair` use no clock, random numbers or stored state.
+The claims are on the calls in sortkeys.stet and alphabet.stet, and the rules about several calls are in proved.stet. They take "valid" to mean what `is_key` in format.stet says. The compiler also checks that `between`, `between_tagged`, `batch`, `check` and `repair` use no clock, random numbers or stored state.
 
 ## What's only tested
 - That keys are the same as in earlier versions, since a proof can't see a claim change along with the code. tests/pinned.tests has the first version's keys for six alphabets, a checksum of its keys for every size of alphabet, and the characters of `base62` and `base36`.
 - That the default alphabet is `base62`.
-- How fast keys grow in a narrowing gap, beyond the proved limit of one character for each.
+- How fast keys grow in a narrowing gap, beyond the proved limit of one character, and any tag, for each.
+- That tags don't pile up over a run of appends or prepends.
 - That a distant limit gives the same repair as none, and the sizes of list that a small limit is enough for. tests/model.tests also compares `repair` with a model that tries every choice.
 - The wording of the error messages.
-- That a million keys, a bound of a million characters, or a repair of a million items in any order, can be handled in practice. Nothing is proved about time or memory.
+- That a million keys, a bound or a tag of a million characters, or a repair of a million items in any order, can be handled in practice. Nothing is proved about time or memory.
 
 A count's range is checked at run time, unless the caller's compiler proves it.
