@@ -91,7 +91,7 @@ fn main() {
 ## Using the keys
 - **Compare them as bytes.** In a database, give the column a binary collation, such as `COLLATE "C"` in Postgres.
 - **Keep one alphabet for a collection.** A key doesn't record which one made it.
-- **Use tags, or bring your own tie-break.** Writers with different tags who fill the same gap need none. Keys can still be equal if they come from `between`, `batch` or `repair`, or if one tag fills the same gap twice. If that can happen, sort by key and then by id. Nothing fits between equal keys, so `repair` the list in that order before you insert there.
+- **Use tags, or bring your own tie-break.** Writers with different tags who fill the same gap need none. Keys can still be equal if they come from `between`, `batch` or `repair`. So can tagged keys whose writers didn't see each other's, if the tags are the same or one ends with the other. If that can happen, sort by key and then by id. Nothing fits between equal keys, so `repair` the list in that order before you insert there.
 - **Don't add a suffix to a key yourself.** That can make it malformed, or move it past its neighbour. Pass the suffix to `between_tagged`, which prevents both.
 - **Use `batch` for several items at once.** A million keys between `V` and `W0` have at most 5 characters. Inserting one at a time into the same narrowing gap adds a character every five or six keys in base62, and up to one for each key in smaller alphabets, and only `repair` takes a limit. If the column's length is limited, check each new key's. When one is too long, put the item in its place with no key, and `repair` the list with that limit.
 - **Appending and prepending stay short.** After a million of either from `V`, a key has 5 characters, plus any tag. Smaller alphabets give longer keys.
@@ -103,35 +103,39 @@ For every alphabet, pair of bounds and count from 0 to 2^48, as long as memory l
 - `between` and `batch` always finish without a panic. They succeed exactly when each bound is a valid key and the lower sorts before the upper, and `check` accepts exactly the valid keys.
 - Every key that they return is valid and strictly within its bounds. So there's always room for another.
 - A batch has exactly `count` keys, in strictly increasing order.
-- With both bounds given, no key is longer than the longer bound by more than the digits that it takes to write `count` in the alphabet's base. For `between`, that's one character.
-- With a bound missing, take the other bound's length (0 if there's none) and the digits in `count`. No key is more than one character longer than the greater of the two, as long as that's under 30 in base62, 17 in base36, or `(base - 1) / 2` rounded down in general. Past that, no key is more than three longer than the bound or twice those digits, whichever is greater.
-- The same limit holds after `count` single appends and prepends, in any mix, to a collection that began with one key. From `V`, it's 5 characters for a million.
-- In a gap, a batch is evenly spaced. Read as fractions, its keys use the fewest digits with which they all fit, and each is at its even share of the gap, rounded down. The gap is measured with the bounds rounded outward to that many digits, so the first or last key can be much closer to a longer bound. A key isn't always the shortest that fits, since zeros fill out its whole part: between `W0` and `Y000` it's `X00`, though `W1` would fit.
-- With a bound missing, the keys are consecutive whole keys, and skip none. They start just past the other bound's whole part, or are centred on the middle key.
-- Those two rules allow only one answer to a request. So a version that gave other keys would fail its proofs, unless the claims or the alphabet changed too.
+- Keys stay short. Here the base is the alphabet's size, and the count's digits are those that it takes to write `count` in that base. `between` has a count of 1.
+  - In a gap, a key is no longer than the longer bound plus the count's digits.
+  - With a bound missing, take the other bound's length (0 if there's none) or the count's digits, whichever is greater. A key has at most one character more than that.
+  - That limit is looser once the number that you took reaches 30 in base62, 17 in base36, or `(base - 1) / 2` rounded down in general. Then take the bound's length or twice the count's digits, whichever is greater, and add three.
+  - The limit for a missing bound also holds if you start with one key, and then append and prepend `count` times with `between`, in any mix. From `V` in base62, it's 5 characters for a million.
+- In a gap, a batch is evenly spaced. Read as fractions, its keys use the fewest digits with which they all fit, and each is at its even share of the gap, rounded down.
+  - The gap is measured with the bounds rounded outward to that many digits, so the first or last key can be much closer to a longer bound.
+  - A key isn't always the shortest that fits, since zeros fill out its whole part. Between `W0` and `Y000` it's `X00`, though `W1` would fit.
+- With a bound missing, the keys have no fraction, and count along without skipping, as `W0`, `W1` and `W2` do. They're next to the other bound's whole part. With no bounds, they're centred on the middle key, which is `V` in base62.
+- The last two rules allow only one answer to a request. So a version that gave other keys would fail its proofs, unless the claims or the alphabet changed too.
 - A refusal names the first thing that's wrong: the lower bound, then the upper, then their order. The flaw that it or `check` names is one that the text has, and is its first foreign character if there is one.
 - `Alphabet.new` accepts exactly two or more ascending ASCII characters, and otherwise names the first mistake.
 
 For every alphabet, pair of bounds and tag, as long as memory lasts:
 - `between_tagged` always finishes without a panic. It succeeds exactly when `between` would and the tag is valid. A refusal names what's wrong with the bounds, as above, or else the tag's flaw, which is its first foreign character if it has one.
 - Its key is valid, is strictly within its bounds, and ends with the tag.
-- Two different tags never get the same key for the same bounds.
+- Two different tags never get the same key for the same bounds. That doesn't cover writers who see different neighbours.
 - The key is `between`'s followed by the tag whenever that sorts before the upper bound, and always if a bound is missing. Otherwise it's the key between the lower bound and `between`'s, followed by the tag.
-- With both bounds given, the key is longer than the longer bound by at most the tag and one more character.
+- In a gap, the key is no longer than the longer bound, plus the tag, plus one character.
 
 For every list, alphabet and limit, as long as memory lasts:
-- `repair` always finishes without a panic. It's refused exactly when the rules above allow no choice, which is never with no limit or an empty list.
+- `repair` always finishes without a panic. It's refused exactly when the rules in "Repairing a list" allow no choice of keys to keep. That never happens without a limit, or to an empty list.
 - Once its changes are saved, every item has a valid key that's within the limit and sorts strictly after the one before.
 - The changes are in order of position, and each run of them is the batch between the keys that stay on either side.
-- No choice that the rules allow has fewer changes. Against one with as many, its first kept item is no later in the list, nor is its second, and so on, which settles a tie.
-- A list that's already sound gets no changes, and so neither does one that has just been repaired with the same alphabet and limit.
+- No choice that those rules allow has fewer changes, and a tie keeps the earliest items. That's for one repair, and doesn't promise room for the next insert.
+- A list gets no changes if its keys are already valid, strictly increasing and within the limit. So repeating a repair changes nothing more.
 
 The claims are on the calls in sortkeys.stet and alphabet.stet, and the rules about several calls are in proved.stet. They take "valid" to mean what `is_key` in format.stet says. The compiler also checks that `between`, `between_tagged`, `batch`, `check` and `repair` use no clock, random numbers or stored state.
 
 ## What's only tested
 - That keys are the same as in earlier versions, since a proof can't see a claim change along with the code. tests/pinned.tests has the first version's keys for six alphabets, a checksum of its keys for every size of alphabet, and the characters of `base62` and `base36`.
 - That the default alphabet is `base62`.
-- How fast keys grow in a narrowing gap, beyond the proved limit of one character, and any tag, for each.
+- How fast keys usually grow in a narrowing gap. What's proved is that each insert adds at most one character, plus any tag.
 - That tags don't pile up over a run of appends or prepends.
 - That a distant limit gives the same repair as none, and the sizes of list that a small limit is enough for. tests/model.tests also compares `repair` with a model that tries every choice.
 - The wording of the error messages.
