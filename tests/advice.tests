@@ -1,0 +1,38 @@
+// Tries what README.md tells callers to do, and what it says goes wrong otherwise. No call can
+// enforce this advice, so these tests also check that it's given.
+import sortkeys { Change, between_tagged, repair }
+
+const readme: [u8] = embed "../README.md"
+
+// Whether a text has these words, wherever its lines or comments wrap.
+fn says(text: [u8], words: Str) -> Bool {
+  text.utf8_lossy().words().filter(word => word != "//").join(" ").contains(words)
+}
+
+// Returns a list's keys once a repair's changes are saved.
+fn repaired(keys: [Text?]) -> List<Text> {
+  var saved = copy keys
+  for change in repair(keys) { saved[change.position] = change.key }
+
+  saved.map(key => key else panic("every item has a key"))
+}
+
+// Returns the position that a new key sorts into.
+fn place_of(key: Str, keys: [Text]) -> Int { keys.count(other => other < key) }
+
+test "an insert that was prepared before a repair has to ask again" {
+  keys = repaired(["V", "W0", "W0", "W0", "W1"])
+  expect keys == ["V", "W0", "W0K", "W0f", "W1"]
+
+  // Joe's item should be fifth. With the old keys it's fourth, in a list that looks sound.
+  stale = between_tagged("W0", "W1", "joe")
+  expect stale == "W0Vjoe" and place_of(stale, keys) == 3
+  expect repair(["V", "W0", "W0K", stale, "W0f", "W1"]).is_empty()
+
+  fresh = between_tagged(keys[3], keys[4], "joe")
+  expect fresh == "W0pjoe" and place_of(fresh, keys) == 4
+
+  expect says(readme, "Nobody else may write to a list from when it's read for a repair")
+  expect says(readme, "must ask again with its neighbours' new keys")
+  expect says(readme, stale) and says(readme, fresh)
+}
