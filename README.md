@@ -83,6 +83,8 @@ fn main() {
 
 **Save the changes together,** as in one transaction, since a new key may equal one that another changed item still holds. If the column has a unique constraint, defer it until they're all saved.
 
+**Nobody else may write to a list from when it's read for a repair until the changes are saved.** An insert or move that was prepared from the old keys, such as an offline writer's, must ask again with its neighbours' new keys. Otherwise its item can land in the wrong place. Nothing warns you, even with tags, and no later repair notices. Say that Ann repairs `V`, `W0`, `W0`, `W0`, `W1`, and her fourth item gets `W0f`. Joe inserts after that item from the old keys and gets `W0Vjoe`, so his item is fourth when it should be fifth. If he asks again, between `W0f` and `W1`, he gets `W0pjoe`, which is fifth.
+
 - The keys that stay are valid and strictly increasing. Each run of other items gets the `batch` between the keys that stay on either side.
 - As many keys stay as can, and a tie keeps the item at the first position where the choices differ. So two writers who repair the same list get the same changes.
 - With no limit, a repair never fails, and length plays no part. New keys beside a very long one may be just as long, so give a limit for a list from outside.

@@ -218,6 +218,9 @@ pub fn check(key: Str, alphabet: Alphabet = base62) fails Flaw uses nothing {
 // make them valid and strictly increasing, in order of position. Save the changes together, since a
 // new key may equal one that another changed item still holds. With a limit, no key of the
 // repaired list has more characters than that.
+//
+// Nobody else may write to the list from when it's read until the changes are saved. An insert or
+// move that was prepared from the old keys must ask again, or it can land in the wrong place.
 pub fn repair(keys: [Text?], alphabet: Alphabet = base62, limit: Int? = none) -> List<Change>
     fails BadLimit uses nothing {
   spec most = limit else Int.max_value()

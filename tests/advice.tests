@@ -36,3 +36,17 @@ test "an insert that was prepared before a repair has to ask again" {
   expect says(readme, "must ask again with its neighbours' new keys")
   expect says(readme, stale) and says(readme, fresh)
 }
+
+type Picks = List<u8> where it.size <= 12
+
+test "writers who ask again after a repair land where they meant to" (items: Picks, gaps: Picks) {
+  pool: List<Text?> = [none, "V", "W0", "W0Vjoe", "W1"]
+  keys = repaired(items.map(pick => pool[Int(pick) % pool.size]))
+
+  // All of them ask at once, so none sees another's item.
+  for writer, pick in gaps {
+    place = Int(pick) % (keys.size + 1)
+    key = between_tagged(keys.get(place - 1), keys.get(place), "{writer.zero_pad(2)}x")
+    expect place_of(key, keys) == place and not keys.has(key)
+  }
+}
