@@ -3,6 +3,7 @@
 import sortkeys { Change, between_tagged, repair }
 
 const readme: [u8] = embed "../README.md"
+const main_module: [u8] = embed "../sortkeys.stet"
 
 // Whether a text has these words, wherever its lines or comments wrap.
 fn says(text: [u8], words: Str) -> Bool {
@@ -49,4 +50,14 @@ test "writers who ask again after a repair land where they meant to" (items: Pic
     key = between_tagged(keys.get(place - 1), keys.get(place), "{writer.zero_pad(2)}x")
     expect place_of(key, keys) == place and not keys.has(key)
   }
+}
+
+test "a repair needs the whole list" {
+  expect repair(["V", "W0", "W0", "W1"]) == [Change { position: 2, key: "W0V" }]
+
+  // Without the fourth item, the third gets the key that the fourth holds.
+  expect repair(["V", "W0", "W0"]) == [Change { position: 2, key: "W1" }]
+
+  expect says(readme, "A repair needs the whole list")
+  expect says(main_module, "A repair needs the whole list")
 }
