@@ -60,7 +60,7 @@ To choose a tag:
 `batch` and `repair` take no tag.
 
 ## Repairing a list
-Give `repair` the items' keys in the order that you want the items to have. An entry can be any text, or `none`. It returns a `Change` for each item that needs a new key, with its `position` (from 0) and that `key`, in order of position.
+Give `repair` all of the items' keys, in the order that you want the items to have. An entry can be any text, or `none`. It returns a `Change` for each item that needs a new key, with its `position` (from 0) and that `key`, in order of position.
 
 ```stet
 import local/sortkeys
@@ -80,6 +80,8 @@ fn main() {
   for change in changes { Console.print("{change.position}: {change.key}") }  // 2: VL and 3: Vf
 }
 ```
+
+**A repair needs the whole list,** and not just a page of it, since a new key may reach or pass those of the items that you left out. Of `V`, `W0`, `W0`, `W1`, repairing only the first three gives the third `W1`, which the fourth holds.
 
 **Save the changes together,** as in one transaction, since a new key may equal one that another changed item still holds. If the column has a unique constraint, defer it until they're all saved.
 

@@ -219,6 +219,8 @@ pub fn check(key: Str, alphabet: Alphabet = base62) fails Flaw uses nothing {
 // new key may equal one that another changed item still holds. With a limit, no key of the
 // repaired list has more characters than that.
 //
+// A repair needs the whole list. Given one page of it, a new key may reach or pass another page's.
+//
 // Nobody else may write to the list from when it's read until the changes are saved. An insert or
 // move that was prepared from the old keys must ask again, or it can land in the wrong place.
 pub fn repair(keys: [Text?], alphabet: Alphabet = base62, limit: Int? = none) -> List<Change>
