@@ -70,10 +70,10 @@ fn main() {
   var keys: List<Text?> = ["V", "W0", "W0", "W1"]
   for change in sortkeys.repair(keys) { keys[change.position] = change.key }  // 2 gets "W0V"
 
-  // These have to fit a column of 2 characters. Nothing that short fits between V1 and V2, so V2
-  // is rewritten too.
+  // These may have at most 2 characters. Nothing that short fits between V1 and V2, so V2 is
+  // rewritten too.
   changes = sortkeys.repair(["V", "V1", "V1V", "V2", "W0"], limit: 2) catch :too_small {
-    Console.print("the column is too narrow for this list")
+    Console.print("the limit is too small for this list")
     return
   }
 
@@ -92,12 +92,57 @@ fn main() {
 - With no limit, a repair never fails, and length plays no part. New keys beside a very long one may be just as long, so give a limit for a list from outside.
 - With a limit, a choice counts only if every key, kept or new, has at most that many characters. If none does, not even keeping nothing, `repair` fails with `BadLimit`, which is `:too_small`. In base62, a limit of 2 is enough for any list of up to 125 items, 3 for 7,813, 4 for 484,469 and 5 for 30 million.
 
+## A column of limited length
+Check each new key's length. When one is too long, put the item in its place with no key, and **`repair` the list with a limit of half the column.** Don't start with the column's own limit. A repair changes as little as it can, so it may leave no room, and then nearly every insert there needs another.
+
+**If that repair is refused, raise the limit by one and try again,** up to the column's own. So this never fails on a list where the column's own limit would succeed. If that's refused too, the column is too narrow for the list. Widen it, or refuse the insert.
+
+```stet
+import local/sortkeys { Change }
+
+// Returns the changes that give every item a key of at most `column` characters, and leave
+// room for later inserts if they can.
+fn repair_for_column(keys: [Text?], column: Size) -> List<Change> {
+  for limit in column / 2..column {
+    return sortkeys.repair(keys, limit: limit) catch :too_small { continue }
+  }
+
+  sortkeys.repair(keys, limit: column)
+}
+
+// Puts a new item at this position, and returns the changes if that took a repair. If it fails, the
+// list is as it was.
+fn insert(edit keys: List<Text>, at: Size, column: Size) -> List<Change> {
+  key = sortkeys.between(keys.get(at - 1), keys.get(at))
+  if key.size <= column {
+    keys.insert(at, key)
+    return []
+  }
+
+  var wanted = keys.map(other => some(other))
+  wanted.insert(at, none)
+  changes = repair_for_column(wanted, column)
+  keys.insert(at, "")  // One of the changes is this item's key.
+  for change in changes { keys[change.position] = change.key }
+
+  changes
+}
+
+fn main() {
+  var keys: List<Text> = ["V", "V001", "V002", "W0"]
+  _ = insert(edit keys, 2, 4)    // V001V would be too long for a column of 4.
+  Console.print(keys.join(" "))  // V VF VV Vk W0
+}
+```
+
+**One repair can still rewrite many items,** even the whole list, since it replaces every key that's over its limit, and any that are in the way. Start with a batch of 200 keys in a column of 16, and make 2,000 inserts in the middle, each between the last two. That takes 39 repairs and 15,084 changes, with up to 990 in one repair. The column's own limit would take 1,781 repairs and 559,086 changes. A narrower column leaves less room, and so needs more repairs.
+
 ## Using the keys
 - **Compare them as bytes.** In a database, give the column a binary collation, such as `COLLATE "C"` in Postgres.
 - **Keep one alphabet for a collection.** A key doesn't record which one made it.
 - **Use tags, or bring your own tie-break.** Writers with different tags who fill the same gap need none. Keys can still be equal if they come from `between`, `batch` or `repair`. So can tagged keys whose writers didn't see each other's, if the tags are the same or one ends with the other. If that can happen, sort by key and then by id. Nothing fits between equal keys, so `repair` the list in that order before you insert there.
 - **Don't add a suffix to a key yourself.** That can make it malformed, or move it past its neighbour. Pass the suffix to `between_tagged`, which prevents both.
-- **Use `batch` for several items at once.** A million keys between `V` and `W0` have at most 5 characters. Inserting one at a time into the same narrowing gap adds a character every five or six keys in base62, and up to one for each key in smaller alphabets, and only `repair` takes a limit. If the column's length is limited, check each new key's. When one is too long, put the item in its place with no key, and `repair` the list with that limit.
+- **Use `batch` for several items at once.** A million keys between `V` and `W0` have at most 5 characters. Inserting one at a time into the same narrowing gap adds a character every five or six keys in base62, and up to one for each key in smaller alphabets, and only `repair` takes a limit. If your column's length is limited, follow the recipe above.
 - **Appending and prepending stay short.** After a million of either from `V`, a key has 5 characters, plus any tag. Smaller alphabets give longer keys.
 
 A key is a whole part, whose first characters give its length, and then a fraction that doesn't end in the alphabet's first character. format.stet has the details. Keys from other fractional-indexing libraries aren't compatible.
@@ -142,6 +187,7 @@ The claims are on the calls in sortkeys.stet and alphabet.stet, and the rules ab
 - How fast keys usually grow in a narrowing gap. What's proved is that each insert adds at most one character, plus any tag.
 - That tags don't pile up over a run of appends or prepends.
 - That a distant limit gives the same repair as none, and the sizes of list that a small limit is enough for. tests/model.tests also compares `repair` with a model that tries every choice.
+- The recipe for a column of limited length: that it leaves room, and is only refused where the column's own limit is. It's demo/column.stet, and a test checks that this page shows the same code.
 - The wording of the error messages.
 - That a million keys, a bound or a tag of a million characters, or a repair of a million items in any order, can be handled in practice. Nothing is proved about time or memory.
 

@@ -1,7 +1,12 @@
 import sortkeys { Change }
 
-// Returns the changes that give every item a key of at most `column` characters.
+// Returns the changes that give every item a key of at most `column` characters, and leave
+// room for later inserts if they can.
 fn repair_for_column(keys: [Text?], column: Size) -> List<Change> {
+  for limit in column / 2..column {
+    return sortkeys.repair(keys, limit: limit) catch :too_small { continue }
+  }
+
   sortkeys.repair(keys, limit: column)
 }
 
@@ -25,6 +30,6 @@ fn insert(edit keys: List<Text>, at: Size, column: Size) -> List<Change> {
 
 fn main() {
   var keys: List<Text> = ["V", "V001", "V002", "W0"]
-  _ = insert(edit keys, 2, 4)  // V001V would be too long for a column of 4.
-  Console.print(keys.join(" "))
+  _ = insert(edit keys, 2, 4)    // V001V would be too long for a column of 4.
+  Console.print(keys.join(" "))  // V VF VV Vk W0
 }

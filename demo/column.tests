@@ -1,4 +1,5 @@
 import random
+import system { FakeLog, FakeStdout }
 
 // Where each insert goes, after the first.
 type Pattern = between_the_last_two | after_the_last
@@ -27,7 +28,6 @@ fn is_sound(keys: [Text], column: Size) -> Bool {
 }
 
 test "2,000 crowded inserts into a column of 16 take few repairs" {
-  set_time_limit(120s)
   (repairs, changes) = crowd(each(Pattern.all), 16)
   expect repairs <= 100 and changes <= 20_000
 }
@@ -88,4 +88,10 @@ test "a list fits a column up to the last item that the column has room for" {
   (column, items) = each((0, 0), (1, 1), (2, 125), (3, 7_813))
   expect fits(List.filled(items, none), column) and not fits(List.filled(items + 1, none), column)
   expect fits(List.filled(items + 1, none), column + 1)
+}
+
+test "the example prints what it shows" {
+  var stdout = FakeStdout.new()
+  code = with Console = edit stdout, Log = FakeLog.new() { main() }
+  expect code == 0 and stdout.out.utf8_lossy() == "V VF VV Vk W0\n"
 }

@@ -4,6 +4,7 @@ import sortkeys { Change, between_tagged, repair }
 
 const readme: [u8] = embed "../README.md"
 const main_module: [u8] = embed "../sortkeys.stet"
+const column_demo: [u8] = embed "../demo/column.stet"
 
 // Whether a text has these words, wherever its lines or comments wrap.
 fn says(text: [u8], words: Str) -> Bool {
@@ -61,3 +62,11 @@ test "a repair needs the whole list" {
   expect says(readme, "A repair needs the whole list")
   expect says(main_module, "A repair needs the whole list")
 }
+
+// Whether README.md shows this program, which has tests of its own in demo/.
+fn is_shown(program: [u8]) -> Bool {
+  as_imported = program.utf8_lossy().replace("import sortkeys", "import local/sortkeys")
+  readme.contains("```stet\n{as_imported}```")
+}
+
+test "README.md shows the recipe for a column that's tested" { expect is_shown(column_demo) }
