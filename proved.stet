@@ -94,6 +94,24 @@ pub proof fn tags_tell_writers_apart(
   claim between_tagged(lower, upper, one, alphabet) != between_tagged(lower, upper, other, alphabet)
 }
 
+// Two writers with different tags of the same length never get the same key, whatever neighbours
+// each of them sees.
+pub proof fn tags_of_one_length_never_meet(
+  lower: Str?,
+  upper: Str?,
+  one: Str,
+  other_lower: Str?,
+  other_upper: Str?,
+  other: Str,
+  alphabet: Alphabet,
+) {
+  require are_good_bounds(lower, upper, alphabet), is_tag(one.bytes, alphabet)
+  require are_good_bounds(other_lower, other_upper, alphabet), is_tag(other.bytes, alphabet)
+  require one != other, one.size == other.size
+  claim between_tagged(lower, upper, one, alphabet)
+    != between_tagged(other_lower, other_upper, other, alphabet)
+}
+
 spec fn is_near(key: Str, start: Str, steps: Int, alphabet: Alphabet) -> Bool {
   is_key(key.bytes, alphabet)
     and (key == start or is_whole(key.bytes, alphabet))
