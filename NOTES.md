@@ -14,6 +14,7 @@
 8. A repair rewrites as few items as its rules allow. So a list that's already sound, or has just been repaired, gets no changes.
 9. A key that I ask for with a tag ends with that tag.
 10. Two writers with different tags who fill the same gap never get the same key.
+11. Two writers with different tags of the same length never get the same key, whatever neighbours they see.
 
 ## Other rules
 - A batch of no keys still has its bounds checked.

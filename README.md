@@ -53,9 +53,29 @@ fn main() {
 
 To choose a tag:
 - **Use one or more characters of the alphabet, and don't end with its first,** which is `0` in base62 and base36. Any other tag fails with `BadTag`, which is `:empty`, `:foreign_character(at)` or `:trailing_zero`. Bad bounds fail first, with `BadBounds`.
-- **Give each writer a different one.** Two devices or tabs that write at the same time are two writers, even if they have one user. If an id may end in `0`, add the same last character to every id, as in `"{id}x"`. Don't strip the zeros, or writers 1 and 10 would share a tag.
-- **Make them all the same length, if you can.** Different tags always get different keys in the same gap. But writers who see different neighbours can get the same key if one's tag ends with the other's, as `Va` ends with `a`.
+- **Give each writer a different one.** Two devices or tabs that write at the same time are two writers, even if they have one user.
+- **Make them all the same length.** Then different tags never get the same key, whatever neighbours their writers see. Mixed lengths are accepted, and get different keys in the same gap. But they can meet if one tag ends with the other: `11x` between `V` and `W0`, and `1x` between `VV` and `VV2`, both get `VV11x`.
 - **Keep them short.** A tag adds its length to the key. Tags don't pile up as you append or prepend, but they can in a narrowing gap, where a new key may have to repeat some of its neighbour's tag. After 300 inserts, each just after the last, a key has 63 characters with the tag `a7`, and 201 with `zzz`.
+
+**To turn a numeric id into a tag, pad it with zeros to a fixed width, and add a letter.** This recipe is good for a million ids, from 0 to 999,999, in base62 or base36:
+
+```stet
+import local/sortkeys
+
+// Six digits are good for a million ids. Any other id panics, rather than get a longer tag.
+type WriterId = Int where 0 <= it <= 999_999
+
+// The zeros make every tag the same length, and the x keeps it from ending in 0.
+fn tag_for(id: WriterId) -> Text { "{id.zero_pad(6)}x" }
+
+fn main() {
+  one = sortkeys.between_tagged("V", "W0", tag_for(11))
+  other = sortkeys.between_tagged("VV", "VV2", tag_for(1))
+  Console.print("{one} {other}")  // VV000011x VV1000001x
+}
+```
+
+Each digit more is good for ten times as many ids. Choose the width once, and have all of a list's writers use it, since an unpadded `1x` can still meet `000011x`.
 
 `batch` and `repair` take no tag.
 
@@ -168,7 +188,7 @@ For every alphabet, pair of bounds and count from 0 to 2^48, as long as memory l
 For every alphabet, pair of bounds and tag, as long as memory lasts:
 - `between_tagged` always finishes without a panic. It succeeds exactly when `between` would and the tag is valid. A refusal names what's wrong with the bounds, as above, or else the tag's flaw, which is its first foreign character if it has one.
 - Its key is valid, is strictly within its bounds, and ends with the tag.
-- Two different tags never get the same key for the same bounds. That doesn't cover writers who see different neighbours.
+- Two different tags never get the same key for the same bounds. If they have the same length, they never do for any bounds.
 - The key is `between`'s followed by the tag whenever that sorts before the upper bound, and always if a bound is missing. Otherwise it's the key between the lower bound and `between`'s, followed by the tag.
 - In a gap, the key is no longer than the longer bound, plus the tag, plus one character.
 
@@ -187,7 +207,7 @@ The claims are on the calls in sortkeys.stet and alphabet.stet, and the rules ab
 - How fast keys usually grow in a narrowing gap. What's proved is that each insert adds at most one character, plus any tag.
 - That tags don't pile up over a run of appends or prepends.
 - That a distant limit gives the same repair as none, and the sizes of list that a small limit is enough for. tests/model.tests also compares `repair` with a model that tries every choice.
-- The recipe for a column of limited length: that it leaves room, and is only refused where the column's own limit is. It's demo/column.stet, and a test checks that this page shows the same code.
+- That the recipe for a column leaves room, and is only refused where the column's own limit is, and that the recipe for a tag gives valid, different tags of one length. They're demo/column.stet and demo/writers.stet, and a test checks that this page shows the same code.
 - The wording of the error messages.
 - That a million keys, a bound or a tag of a million characters, or a repair of a million items in any order, can be handled in practice. Nothing is proved about time or memory.
 

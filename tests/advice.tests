@@ -5,6 +5,7 @@ import sortkeys { Change, between_tagged, repair }
 const readme: [u8] = embed "../README.md"
 const main_module: [u8] = embed "../sortkeys.stet"
 const column_demo: [u8] = embed "../demo/column.stet"
+const writers_demo: [u8] = embed "../demo/writers.stet"
 
 // Whether a text has these words, wherever its lines or comments wrap.
 fn says(text: [u8], words: Str) -> Bool {
@@ -70,3 +71,4 @@ fn is_shown(program: [u8]) -> Bool {
 }
 
 test "README.md shows the recipe for a column that's tested" { expect is_shown(column_demo) }
+test "README.md shows the recipe for a tag that's tested" { expect is_shown(writers_demo) }
