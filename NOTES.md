@@ -1,7 +1,7 @@
 # Notes
 
 ## Open questions about the spec
-1. Is this the right key when a tag doesn't fit? The ticket on tags asks for the untagged key followed by the tag, but that can reach or pass the upper bound, if the bound begins with the untagged key. Between `Uza7` and `Va7` that key is `V`, so the tag `a7` would get the bound itself, and `joe` a key after it. Rule 1 outranks the ticket, and rule 2 forbids a refusal. So on just those requests, the tag follows a lower key (see "Other rules"), and `joe` gets `Uznjoe`. Rules 9 and 10 still hold. Any other answer has to be chosen before such keys are stored.
+None.
 
 ## Rules that must always hold
 1. A new key sorts, byte by byte, strictly between the neighbours that I gave.
