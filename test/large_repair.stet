@@ -47,6 +47,37 @@ fn longest_rise(keys: [Text?]) -> Int {
   ends.size
 }
 
+// Every item is compared with the last, and mustn't pay for its length each time. The first three
+// are the ones that stay, since a batch between V and the last would need a million long keys.
+fn ending_in_long_key(zeros: Int) -> List<Text?> {
+  var keys: List<Text?> = ["W0", "W1", "W2"]
+  keys.grow_by(million, "V")
+  keys.push("V" + "0".repeat(zeros) + "1")
+  keys
+}
+
+// Expects a limit that's just above the long key's length to give the same changes as none, in
+// about the same time.
+fn verify_close_limits(zeros: Int, limits: [Int]) {
+  keys = ending_in_long_key(zeros)
+  var start = Clock.monotonic()
+  changes = repair(keys)
+  allowed = (Clock.monotonic() - start) * 10 + 2s
+  if changes.size != million + 1
+      or changes[0] != (Change { position: 3, key: "W3" })
+      or changes[million] != (Change { position: million + 3, key: "Z3B85" }) {
+    fail Wrong { what: "{zeros} zeros: other changes" }
+  }
+
+  for limit in limits {
+    start = Clock.monotonic()
+    limited = repair(keys, base62, limit)
+    took = Clock.monotonic() - start
+    if limited != changes { fail Wrong { what: "a limit of {limit}: other changes" } }
+    if took > allowed { fail Wrong { what: "a limit of {limit} took {took}" } }
+  }
+}
+
 fn main() {
   var keys = List<Text?>()
   for key in batch("V", "W0", million) { keys.push(key) }
@@ -58,11 +89,7 @@ fn main() {
   verify("shuffled", keys, million - longest_rise(keys))
   verify("all equal", List.filled(million, "V"), million - 1)
   verify("all missing", List.filled(million, none), million)
-
-  // Every item is compared with the last, and mustn't pay for its length each time. The first three
-  // are the ones that stay, since a batch between V and the last would need a million long keys.
-  keys = ["W0", "W1", "W2"]
-  keys.grow_by(million, "V")
-  keys.push("V" + "0".repeat(million) + "1")
-  verify("one long key", keys, million + 1)
+  verify("one long key", ending_in_long_key(million), million + 1)
+  verify_close_limits(9_998, [10_049, 10_048, 10_010])
+  verify_close_limits(99_998, [100_048])
 }
