@@ -15,6 +15,7 @@ None.
 9. A key that I ask for with a tag ends with that tag.
 10. Two writers with different tags who fill the same gap never get the same key.
 11. Two writers with different tags of the same length never get the same key, whatever neighbours they see.
+12. Whatever the limit, a repair's time is roughly in proportion to the size of my list and its changes.
 
 ## Other rules
 - A batch of no keys still has its bounds checked.
@@ -28,4 +29,4 @@ None.
 - With a limit, a choice of kept keys is allowed only if every key of the repaired list, kept or new, is within it.
 - A repair takes the allowed choice that keeps the most keys. In a tie, it takes the one that keeps the item at the first position where they differ.
 - A repair treats a malformed key as a missing one, and fails only if its limit allows no choice, not even keeping nothing. An empty list needs no changes, whatever the limit.
-- A limit far above the keys' lengths gives the same repair as no limit, at about the same cost. A million items with keys of ordinary length take seconds, in any order.
+- A limit far above the keys' lengths gives the same repair as no limit. A million items with keys of ordinary length take seconds, in any order.

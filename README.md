@@ -111,6 +111,7 @@ fn main() {
 - As many keys stay as can, and a tie keeps the item at the first position where the choices differ. So two writers who repair the same list get the same changes.
 - With no limit, a repair never fails, and length plays no part. New keys beside a very long one may be just as long, so give a limit for a list from outside.
 - With a limit, a choice counts only if every key, kept or new, has at most that many characters. If none does, not even keeping nothing, `repair` fails with `BadLimit`, which is `:too_small`. In base62, a limit of 2 is enough for any list of up to 125 items, 3 for 7,813, 4 for 484,469 and 5 for 30 million.
+- Whatever the limit, a repair's time is roughly in proportion to the size of the list and its changes, in characters.
 
 ## A column of limited length
 Check each new key's length. When one is too long, put the item in its place with no key, and **`repair` the list with a limit of half the column.** Don't start with the column's own limit. A repair changes as little as it can, so it may leave no room, and then nearly every insert there needs another.
@@ -209,6 +210,7 @@ The claims are on the calls in sortkeys.stet and alphabet.stet, and the rules ab
 - That a distant limit gives the same repair as none, and the sizes of list that a small limit is enough for. tests/model.tests also compares `repair` with a model that tries every choice.
 - That the recipe for a column leaves room, and is only refused where the column's own limit is, and that the recipe for a tag gives valid, different tags of one length. They're demo/column.stet and demo/writers.stet, and a test checks that this page shows the same code.
 - The wording of the error messages.
+- That a repair's time follows the size of its list and its changes. test/repair_time.stet times it beside long keys, with limits close to their length.
 - That a million keys, a bound or a tag of a million characters, or a repair of a million items in any order, can be handled in practice. Nothing is proved about time or memory.
 
 A count's range is checked at run time, unless the caller's compiler proves it.

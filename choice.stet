@@ -11,10 +11,10 @@ part proofs/choice
 
 import ./alphabet { Base }
 import ./format { is_key }
-import ./gap
-import ./numbers { value, value_decides_order }
+import ./numbers { value }
 import ./positions { position }
 import ./room
+import ./scale { Number, Scale, numbers_sort_by_amount }
 
 // A list under repair. A key is none if it's missing, malformed or over the limit.
 internal type Items {
@@ -86,23 +86,47 @@ fn Items.longest_chains(self) -> List<Chain> {
   // `heads[n]` is the earliest item so far that starts a chain of n + 1. It's the easiest of those
   // to precede, and an item that can precede one head can precede the heads of all shorter chains.
   var heads = List<Size>()
+
+  // One long key may be compared with every item, so the search reads these and not the keys. Each
+  // is a head's slack, plus the list's size to keep it from being negative.
+  var slacks = List<Number>()
+  scale = Scale.new(@limit, @base)
   for at in reverse 0..@keys.size {
     invariant chains.size == @keys.size and heads.size <= @keys.size - at
     invariant every earlier in 0..at { chains[earlier].size == 0 }
     invariant @are_longest(chains, at) and @are_heads(heads, chains, at)
+    invariant slacks.size == heads.size
+      and every n in 0..heads.size { scale.is_number(slacks[n], @slack(heads[n]) + @keys.size) }
 
     if @keys[at] is none { continue }
-    rest = heads.partition_point(head => @can_precede(at, head))
+    slack = scale.number_after(@key(at), @keys.size - at)
+    rest = slacks.partition_point(other => slack.is_at_most(other))
+    prove scale.is_number(slack, @slack(at) + @keys.size)
+    prove every n in 0..heads.size {
+      slack.is_at_most(slacks[n]) == (@slack(at) <= @slack(heads[n]))
+    } by {
+      numbers_sort_by_amount(
+        scale,
+        slack,
+        @slack(at) + @keys.size,
+        slacks[n],
+        @slack(heads[n]) + @keys.size,
+      )
+    }
 
     // The search only tried the heads on each side of `rest`, but their order settles the others.
-    prove every head in heads { at < head and @has_key(head) }
-    prove rest == heads.size or not @can_precede(at, heads[rest])
     prove rest == 0 or @slack(at) <= @slack(heads[rest - 1])
     prove rest == heads.size or @slack(at) > @slack(heads[rest])
     prove every n in 0..heads.size { (n < rest) == (@slack(at) <= @slack(heads[n])) }
     if rest == 0 and not @can_end(at) { continue }
     chains[at] = Chain { size: rest + 1, next: heads.get(rest - 1) }
-    if rest == heads.size { heads.push(at) } else { heads[rest] = at }
+    if rest == heads.size {
+      heads.push(at)
+      slacks.push(slack)
+    } else {
+      heads[rest] = at
+      slacks[rest] = slack
+    }
   }
 
   chains
@@ -138,25 +162,6 @@ fn Items.best_start(self, chains: [Chain]) -> Size? {
   }
 
   best
-}
-
-// Whether two items can both be kept, with new keys for all of those between them.
-fn Items.can_precede(self, from: Size, to: Size) -> Bool {
-  proved require @has_key(from) and @has_key(to) and from < to
-  claim never panics
-  claim terminates
-  claim result == (@slack(from) <= @slack(to))
-
-  // Keys sort as their numbers do, so a pair that is out of order has no room.
-  proof value_decides_order(@digits(from), @digits(to), @limit, @base)
-  lower = @key(from)
-  upper = @key(to)
-  if lower >= upper { return false }
-  proof gap.distant_limit_has_room(lower, upper, @limit, @base)
-
-  // `fits_between` reads all of both keys, and one long key may be compared with every item.
-  gap.is_distant(@limit, max(lower.size, upper.size))
-    or gap.fits_between(lower, upper, to - from - 1, @limit, @base)
 }
 
 // Whether an item can be kept, with new keys for all of those before it.

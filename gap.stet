@@ -61,27 +61,6 @@ internal fn keys_between(lower: [u8], upper: [u8], count: Count, base: Base) -> 
   keys
 }
 
-// Whether `keys_between` would keep within a limit that both bounds are within.
-internal fn fits_between(lower: [u8], upper: [u8], count: Count, limit: Int, base: Base) -> Bool {
-  require is_valid(lower, base) and is_valid(upper, base) and lower < upper
-  require max(lower.size, upper.size) <= limit
-  claim never panics
-  claim terminates
-  claim result == (value(upper, limit, base) - value(lower, limit, base) > count)
-
-  proof room_grows_past_bounds(lower, upper, limit, base)
-  width = coarsest_grid(lower, upper, count, base).width
-  proof if width <= limit and count > 0 {
-    finer_grids_keep_points(lower, upper, width, limit, base)
-  }
-
-  width <= limit
-}
-
-// Whether a limit has room for any batch between bounds of this size, since a count has at most 49
-// digits in any base.
-internal fn is_distant(limit: Int, longest_bound: Size) -> Bool { limit >= longest_bound + 49 }
-
 fn coarsest_grid(lower: [u8], upper: [u8], count: Count, base: Base) -> Grid {
   require is_valid(lower, base) and is_valid(upper, base) and lower < upper
   claim count < result.steps <= 1 << 56
@@ -116,7 +95,7 @@ fn coarsest_grid(lower: [u8], upper: [u8], count: Count, base: Base) -> Grid {
 }
 
 // Returns the point that's `offset` steps above this one on its grid.
-fn plus(take point: List<u8>, offset: Int, base: Base) -> List<u8> {
+internal fn plus(take point: List<u8>, offset: Int, base: Base) -> List<u8> {
   proved require are_digits(point, base) and 0 <= offset <= 1 << 56
   proved require value(point, point.size, base) + offset < base.power(point.size)
   claim are_digits(result, base) and result.size == (old point).size
@@ -156,7 +135,7 @@ fn key_at(take point: List<u8>, base: Base) -> List<u8> {
 }
 
 // Returns the number of digits, leaving out any zeros at the end.
-fn significant_size(digits: [u8]) -> Size {
+internal fn significant_size(digits: [u8]) -> Size {
   claim result <= digits.size and ends_by(digits, result)
   claim result == 0 or digits[result - 1] != 0
 
@@ -164,7 +143,7 @@ fn significant_size(digits: [u8]) -> Size {
 }
 
 // A number's digits go on as zeros forever.
-fn digit_at(digits: [u8], at: Int) -> u8 { digits.get(at) else 0 }
+internal fn digit_at(digits: [u8], at: Int) -> u8 { digits.get(at) else 0 }
 
 // The claims are written in terms of these definitions.
 

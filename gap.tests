@@ -27,19 +27,3 @@ test "a batch takes another digit only when it doesn't fit" {
 test "the largest batch's grid doesn't overflow" {
   expect coarsest_grid([64], [65, 0], 1 << 48, 128) == Grid { width: 8, steps: 1 << 49 }
 }
-
-test "a batch fits a limit exactly when its keys do" {
-  (lower, upper): (List<u8>, List<u8>) =
-    each(([5], [6, 0]), ([6, 1, 9], [6, 2, 1]), ([6, 9], [7, 0, 0]), ([4, 9], [8, 0, 0, 0]))
-  count = each(0, 1, 2, 9, 10, 19, 20, 99, 100)
-  keys = keys_between(lower, upper, count, 10)
-  for limit in max(lower.size, upper.size)..60 {
-    expect fits_between(lower, upper, count, limit, 10) == keys.all(key => key.size <= limit)
-  }
-}
-
-test "the largest batch needs 49 more digits in base 2" {
-  expect not fits_between([1, 0, 0], [1, 0, 1], 1 << 48, 3 + 48, 2)
-  expect fits_between([1, 0, 0], [1, 0, 1], 1 << 48, 3 + 49, 2)
-  expect not is_distant(3 + 48, 3) and is_distant(3 + 49, 3)
-}

@@ -80,7 +80,7 @@ proof fn point_is_short(lower: [u8], key: [u8], upper: [u8], width: Int, count: 
 }
 
 // Past the end of both bounds, each digit multiplies the room by the base.
-internal proof fn room_grows_past_bounds(lower: [u8], upper: [u8], width: Int, base: Base) {
+proof fn room_grows_past_bounds(lower: [u8], upper: [u8], width: Int, base: Base) {
   require is_key(lower, base), is_key(upper, base), lower < upper
 
   spec longest = max(lower.size, upper.size)
@@ -95,18 +95,6 @@ internal proof fn room_grows_past_bounds(lower: [u8], upper: [u8], width: Int, b
     keys_differ_in_value(lower, upper, base)
   } else {
     room_grows_past_bounds(lower, upper, width - 1, base)
-  }
-}
-
-proof fn finer_grids_keep_points(lower: [u8], upper: [u8], coarse: Int, fine: Int, base: Base) {
-  require are_digits(lower, base), are_digits(upper, base), 0 <= coarse <= fine
-  require steps_between(lower, upper, coarse, base) >= 2
-  claim steps_between(lower, upper, fine, base) >= steps_between(lower, upper, coarse, base)
-  decreases fine
-
-  if coarse < fine {
-    finer_grids_keep_points(lower, upper, coarse, fine - 1, base)
-    prove value(lower, fine, base) <= value(lower, fine - 1, base) * base + base - 1
   }
 }
 
@@ -140,21 +128,6 @@ internal proof fn order_decides_value(lower: [u8], upper: [u8], limit: Int, base
   claim value(lower, limit, base) < value(upper, limit, base)
 
   room_grows_past_bounds(lower, upper, limit, base)
-}
-
-internal proof fn distant_limit_has_room(lower: [u8], upper: [u8], limit: Int, base: Base) {
-  require is_key(lower, base), is_key(upper, base), lower < upper
-
-  spec digits = limit - max(lower.size, upper.size)
-
-  claim if digits >= 49 {
-    value(upper, limit, base) - value(lower, limit, base) > 1 << 48
-  }
-
-  if digits >= 49 {
-    room_grows_past_bounds(lower, upper, limit, base)
-    power_grows_with_base(2, base, 49)
-  }
 }
 
 // If a shorter key that begins a gap's key were in the gap too, a coarser grid would have had room.

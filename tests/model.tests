@@ -110,3 +110,26 @@ test "a crowded list is repaired as the model says" (seed: u64) {
     for limit in size - 2..=size + 1 { expect_as_model(keys, Alphabet.new(characters), limit) }
   }
 }
+
+test "long keys that crowd a short one are repaired as the model says" (seed: u64) {
+  var rng = random.new(seed)
+  for characters in ["01", "abc", "0123456789"] {
+    alphabet = Alphabet.new(characters)
+    short = batch(none, none, 2, alphabet)
+    run = rng.below(70)
+
+    // These are just above and just below the second short key.
+    endings = batch(none, none, 3, alphabet).map(key => key + characters[1..2])
+    var pool = copy short
+    for ending in endings + [characters[1..2], characters[characters.size - 1..]] {
+      pool.push(short[1] + characters[..1].repeat(run) + ending)
+      pool.push(short[0] + characters[characters.size - 1..].repeat(run) + ending)
+    }
+
+    var keys = List<Text?>.filled_by(2 + rng.below(5), _ => pool[rng.below(pool.size)])
+    keys.sort_by(key => key else "")
+    keys.insert(rng.below(keys.size + 1), none)
+    longest = keys.map(key => Int(key?.size else 0)).max() else 0
+    for limit in longest - 1..=longest + 1 { expect_as_model(keys, alphabet, limit) }
+  }
+}
