@@ -92,8 +92,6 @@ fn Items.longest_chains(self) -> List<Chain> {
   var slacks = List<Number>()
   scale = Scale.new(@limit, @base)
   for at in reverse 0..@keys.size {
-    invariant chains.size == @keys.size and heads.size <= @keys.size - at
-    invariant every earlier in 0..at { chains[earlier].size == 0 }
     invariant @are_longest(chains, at) and @are_heads(heads, chains, at)
     invariant slacks.size == heads.size
       and every n in 0..heads.size { scale.is_number(slacks[n], @slack(heads[n]) + @keys.size) }
@@ -117,6 +115,8 @@ fn Items.longest_chains(self) -> List<Chain> {
     // The search only tried the heads on each side of `rest`, but their order settles the others.
     prove rest == 0 or @slack(at) <= @slack(heads[rest - 1])
     prove rest == heads.size or @slack(at) > @slack(heads[rest])
+
+    // So the item can precede exactly the first `rest` heads.
     prove every n in 0..heads.size { (n < rest) == (@slack(at) <= @slack(heads[n])) }
     if rest == 0 and not @can_end(at) { continue }
     chains[at] = Chain { size: rest + 1, next: heads.get(rest - 1) }

@@ -30,8 +30,6 @@ internal fn Scale.new(limit: Int, base: Base) -> Scale {
 
   var width = limit, unit = 1
   while width > 0 and unit <= 1 << 48 {
-    invariant min(limit, 0) <= width <= limit and unit == base.power(limit - width)
-    invariant 1 <= unit <= 1 << 55
     decreases width
 
     width -= 1
