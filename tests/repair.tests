@@ -1,5 +1,6 @@
 // Tries repairs whose answers were worked out by hand.
-import sortkeys { Alphabet, Change, repair }
+import sortkeys { Alphabet, Change, base36, check, repair }
+import ./helpers { all_keys }
 
 fn shown(changes: [Change]) -> Text {
   changes.map(change => "{change.position}:{change.key}").join(" ")
@@ -31,6 +32,23 @@ test "a tie keeps the earlier item" {
 test "missing and malformed keys are replaced alike" {
   expect shown(repair([none, "V", "V0", "", "é", "W0", none])) == "0:Uz 2:VF 3:VV 4:Vk 6:W1"
   expect shown(repair([none, none, none])) == "0:Uz 1:V 2:W0"
+}
+
+test "the wrong alphabet rewrites a sound list" {
+  expect repair(["hz", "i", "j0"], base36).is_empty()
+  expect shown(repair(["hz", "i", "j0"])) == "0:Uz 1:V 2:W0"
+}
+
+test "a key can end in a space, and is malformed once that's trimmed" {
+  printable = Alphabet.new(List.filled_by(95, at => u8(at + 32)).utf8_lossy())
+  expect check("P ", printable) succeeds
+  expect check("P", printable) fails :too_short
+  expect repair(["O", "P", "P!"], printable) == [Change { position: 1, key: "P " }]
+}
+
+test "a tag counts toward the limit" {
+  expect repair(["V", "VVann", "VVjoe", "W0"], limit: 5).is_empty()
+  expect shown(repair(["V", "VVann", "VVjoe", "W0"], limit: 4)) == "1:VK 2:Vf"
 }
 
 test "a key that's over the limit is replaced" {
@@ -65,6 +83,9 @@ test "a limit that no choice meets is refused" {
 test "a list with no keys fits only as many whole keys as the limit has" {
   expect repair(List<Text?>.filled(125, none), limit: 2).size == 125
   expect repair(List<Text?>.filled(126, none), limit: 2) fails :too_small
+
+  // Counting those with fractions, there would be enough.
+  expect all_keys("0123456789ABCDEFGHIJKLMNOPQRSTUVWXYZabcdefghijklmnopqrstuvwxyz", 2).size == 186
 }
 
 test "a refusal says what's wrong" {

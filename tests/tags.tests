@@ -1,6 +1,6 @@
 // Tries keys that end with a writer's tag.
 import sortkeys {
-  Alphabet, BadBounds, BadTag, base36, batch, between, between_tagged, check, repair,
+  Alphabet, BadBounds, BadTag, Change, base36, batch, between, between_tagged, check, repair,
 }
 import ./helpers { Base, all_keys, key_from, plain_alphabet }
 
@@ -179,17 +179,72 @@ test "writers who crowd into the same gaps keep a list in order" (
   expect repair(keys.map(key => some(key)), alphabet).is_empty()
 }
 
+// Where each insert into a narrowing gap goes, after the first.
+type Pattern = after_the_last | before_the_last | between_the_last_two
+
+// Makes 300 inserts between V and W0, and returns the size of the last key.
+fn size_after_narrowing(tag: Str?, pattern: Pattern) -> Int {
+  var lower = "V", upper = "W0", key = ""
+  for round in 0..300 {
+    key = if tag is some(text) { between_tagged(lower, upper, text) } else { between(lower, upper) }
+    expect lower < key < upper
+    match pattern {
+      :after_the_last => lower = key
+      :before_the_last => upper = key
+      :between_the_last_two => if round % 2 == 0 { lower = key } else { upper = key }
+    }
+  }
+
+  key.size
+}
+
 // A neighbour's tag is part of the bound, so a key above Vzzzz has to repeat all of those z's.
 test "a narrowing gap never runs out, but grows faster with a tag of high characters" {
   (tag, sizes) =
     each(("1", [52, 52, 52]), ("01", [53, 53, 53]), ("a7", [63, 53, 78]), ("zzz", [201, 54, 201]))
-  side = each(0..3)
-  var lower = "V", upper = "W0", key = ""
-  for round in 0..300 {
-    key = between_tagged(lower, upper, tag)
-    expect lower < key < upper
-    if side == 0 or (side == 2 and round % 2 == 0) { lower = key } else { upper = key }
+  pattern = each(Pattern.all)
+  expect size_after_narrowing(tag, pattern) == sizes[Int(pattern)]
+}
+
+test "a tag's first characters can matter more than its length" {
+  expect size_after_narrowing(none, :after_the_last) == 51
+  expect size_after_narrowing("000011x", :after_the_last) == 58
+  expect size_after_narrowing("y", :after_the_last) == 297
+  expect size_after_narrowing("zy7Mxpog", :after_the_last) == 598
+}
+
+// Two writers both fill the gap between V and W0, and then the gap between their last two keys, and
+// so on. Returns the last round's keys, in order.
+fn keys_after_rounds(one: Str, other: Str, rounds: Int) -> List<Text> {
+  var keys: List<Text> = ["V", "W0"]
+  for _ in 0..rounds {
+    keys = [one, other].map(tag => between_tagged(keys[0], keys[1], tag)).sorted()
   }
 
-  expect key.size == sizes[side]
+  keys
+}
+
+test "tags that begin alike pile up between their writers' keys" {
+  expect keys_after_rounds("000001x", "000002x", 2) == ["VV000002000001x", "VV000002000002x"]
+  expect keys_after_rounds("000001x", "000002x", 30).map(key => key.size) == [183, 183]
+  expect keys_after_rounds("ann", "joe", 30).map(key => key.size) == [34, 34]
+}
+
+test "two writers' runs of items interleave" {
+  var keys = List<Text>()
+  for tag in ["ann", "joe"] {
+    var last = "V"
+    for _ in 0..3 {
+      last = between_tagged(last, none, tag)
+      keys.push(last)
+    }
+  }
+
+  expect keys.sorted() == ["W0ann", "W0joe", "W1ann", "W1joe", "W2ann", "W2joe"]
+}
+
+test "one tag can get the same key in two gaps, and a repair parts them with no tag" {
+  expect between_tagged("V", "W0", "ann") == "VVann"
+  expect between_tagged("V1", "Vz", "ann") == "VVann"
+  expect repair(["V", "VVann", "VVann", "VVjoe"]) == [Change { position: 2, key: "VVf" }]
 }
