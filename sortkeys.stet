@@ -1,10 +1,14 @@
 // Short string keys for collections that people put in order by hand. Keys sort byte by byte, and
 // another always fits before, after or between any of them, so moving an item rewrites only its
 // key.
+//
+// The terms that the claims use are defined in specs/.
 
 pub module
 
-part proofs/fewest, proofs/sortkeys, proofs/tags
+part repair
+part specs/keys, specs/repair, specs/tags
+part proofs/batch, proofs/fewest, proofs/repair, proofs/tags
 
 import ./alphabet as alphabets
 import ./choice
@@ -260,53 +264,6 @@ pub fn repair(keys: [Text?], alphabet: Alphabet = base62, limit: Int? = none) ->
   changes
 }
 
-fn items_of(keys: [Text?], alphabet: Alphabet, limit: Int?) -> choice.Items {
-  claim result.limit == (limit else Int.max_value()) and are_items_of(result, keys, alphabet)
-
-  // No text is as long as the largest Int, so that's the same as no limit.
-  most = limit else Int.max_value()
-  choice.Items.new(keys.map(key => keepable(key, alphabet, most)), most, alphabet.base())
-}
-
-// Returns a key's digits, or none if the key has to be replaced whatever its neighbours are.
-fn keepable(key: Str?, alphabet: Alphabet, limit: Int) -> List<u8>? {
-  claim (result is not none)
-    == (key is some(text) and is_key(text.bytes, alphabet) and text.size <= limit)
-  claim if result is some(digits) {
-    key is some(text) and digits == alphabet.digits_of(text.bytes)
-  }
-
-  text = try key
-  if text.size > limit { return none }
-  parse(text, alphabet) catch _ { none }
-}
-
-// Gives a batch to each run of the items that aren't kept.
-fn refill(keys: [Text?], kept: [Size], alphabet: Alphabet) -> List<Change> {
-  proved require can_stay(kept, keys, alphabet)
-  claim is_refill(result, kept, kept.size + 1, keys, alphabet)
-
-  var changes = List<Change>()
-  for run in 0..kept.size + 1 {
-    // The earlier runs have their batches, and nothing else has changed.
-    invariant is_refill(changes, kept, run, keys, alphabet)
-
-    from = if run == 0 { 0 } else { kept[run - 1] + 1 }
-    to = if run == kept.size { keys.size } else { kept[run] }
-    if from == to { continue }
-    lower: Str? = if from == 0 { none } else { keys[from - 1] }
-    upper: Str? = if to == keys.size { none } else { keys[to] }
-    made = batch(lower, upper, to - from, alphabet) catch _ { panic("kept keys are good bounds") }
-    spec before = changes
-    spec batched = made
-    for offset, key in take made { changes.push(Change { position: from + offset, key }) }
-
-    proof refill_grows(changes, before, batched, kept, run, keys, alphabet)
-  }
-
-  changes
-}
-
 fn parse_bound(bound: Str?, alphabet: Alphabet) -> List<u8>? fails Flaw {
   parse(try bound, alphabet)
 }
@@ -335,235 +292,4 @@ fn check_tag(tag: Str, alphabet: Alphabet) fails BadTag {
 
 fn known(characters: Str) -> Alphabet {
   Alphabet.new(characters) catch _ { panic("a built-in alphabet is valid") }
-}
-
-// The claims are written in terms of these definitions.
-
-// Whether a text is a valid key. format.stet describes the format.
-pub spec fn is_key(text: [u8], alphabet: Alphabet) -> Bool {
-  alphabet.covers(text) and format.is_key(alphabet.digits_of(text), alphabet.base())
-}
-
-// Whether a text is a valid key that has no fraction.
-pub spec fn is_whole(text: [u8], alphabet: Alphabet) -> Bool {
-  alphabet.covers(text) and positions.is_whole(alphabet.digits_of(text), alphabet.base())
-}
-
-pub spec fn are_good_bounds(lower: Str?, upper: Str?, alphabet: Alphabet) -> Bool {
-  (if lower is some(from) { is_key(from.bytes, alphabet) })
-    and (if upper is some(to) { is_key(to.bytes, alphabet) })
-    and (if lower is some(from) and upper is some(to) { from < to })
-}
-
-// Whether this is what's wrong with a text. A foreign character comes before any other flaw.
-pub spec fn has_flaw(text: [u8], flaw: Flaw, alphabet: Alphabet) -> Bool {
-  if flaw is :foreign_character(at) {
-    alphabet.is_first_foreign(text, at)
-  } else {
-    alphabet.covers(text) and format.has_flaw(alphabet.digits_of(text), flaw, alphabet.base())
-  }
-}
-
-// Whether this is the first thing wrong with the bounds: the lower, the upper, and then their
-// order.
-pub spec fn is_first_reason(
-  reason: BadBounds,
-  lower: Str?,
-  upper: Str?,
-  alphabet: Alphabet,
-) -> Bool {
-  is_lower_valid = are_good_bounds(lower, none, alphabet)
-  are_both_valid = is_lower_valid and are_good_bounds(none, upper, alphabet)
-  match reason {
-    :malformed_lower(flaw) => lower is some(from) and has_flaw(from.bytes, flaw, alphabet)
-    :malformed_upper(flaw) =>
-      is_lower_valid and upper is some(to) and has_flaw(to.bytes, flaw, alphabet)
-    :equal => are_both_valid and lower is some(from) and upper is some(to) and from == to
-    :reversed => are_both_valid and lower is some(from) and upper is some(to) and from > to
-  }
-}
-
-// Whether a text is one or more characters of the alphabet, and doesn't end in its first.
-pub spec fn is_tag(text: [u8], alphabet: Alphabet) -> Bool {
-  not text.is_empty() and alphabet.covers(text) and not text.ends_with(alphabet.spelling_of([0]))
-}
-
-// Whether this is what's wrong with a tag. A foreign character comes before a bad ending.
-pub spec fn has_tag_flaw(text: [u8], flaw: BadTag, alphabet: Alphabet) -> Bool {
-  match flaw {
-    :empty => text.is_empty()
-    :foreign_character(at) => alphabet.is_first_foreign(text, at)
-    :trailing_zero => alphabet.covers(text) and text.ends_with(alphabet.spelling_of([0]))
-  }
-}
-
-pub spec fn is_between(key: Str, lower: Str?, upper: Str?) -> Bool {
-  (if lower is some(from) { from < key }) and (if upper is some(to) { key < to })
-}
-
-// Whether a key is where the one at this index of a batch belongs: at its even share of a gap, or
-// else among consecutive whole keys that adjoin the bound's whole part or surround the middle.
-pub spec fn is_placed(
-  key: [u8],
-  index: Int,
-  count: Int,
-  lower: Str?,
-  upper: Str?,
-  alphabet: Alphabet,
-) -> Bool {
-  if lower is some(from) and upper is some(to) {
-    low = alphabet.digits_of(from.bytes)
-    high = alphabet.digits_of(to.bytes)
-    return gap.is_at_share(alphabet.digits_of(key), index, count, low, high, alphabet.base())
-  }
-
-  first = match (lower, upper) {
-    (some(from), _) => position(from.bytes, alphabet) + 1
-    (none, some(to)) => position(to.bytes, alphabet) - count
-    (none, none) => -((count - 1) / 2)
-  }
-
-  is_whole(key, alphabet) and position(key, alphabet) == first + index
-}
-
-// The longest that any of `count` keys gets, when they're counted from this bound or from none.
-pub spec fn end_size_limit(bound: Str?, count: Int, alphabet: Alphabet) -> Int {
-  positions.size_limit(if bound is some(key) { key.size } else { 0 }, count, alphabet.base())
-}
-
-// How many whole parts a key's own is above the middle one. positions.stet numbers them.
-pub spec fn position(key: [u8], alphabet: Alphabet) -> Int {
-  positions.position(alphabet.digits_of(key), alphabet.base())
-}
-
-// A list's keys once these changes are saved.
-pub spec fn saved(keys: [Text?], changes: [Change]) -> [Text?] {
-  range_list(0, keys.size)
-    .map(at => if changes.first_where(change => change.position == at) is some(change) {
-      some(change.key)
-    } else {
-      key_at(keys, at)
-    })
-}
-
-// Whether every item has a valid key that's within the limit, and sorts after the one before.
-pub spec fn is_sound(keys: [Text?], alphabet: Alphabet, limit: Int) -> Bool {
-  every at in 0..keys.size {
-    keys[at] is some(key)
-      and is_key(key.bytes, alphabet)
-      and key.size <= limit
-      and is_between(key, key_at(keys, at - 1), none)
-  }
-}
-
-// The positions that no change names, in order.
-pub spec fn unchanged(changes: [Change], size: Int) -> [Int] {
-  range_list(0, size).filter(at => not is_changed(changes, at))
-}
-
-// Whether the rules allow these changes: they're in order of position, they make the list sound,
-// and each run of them is the batch between the keys that stay on either side.
-pub spec fn is_repair(changes: [Change], keys: [Text?], alphabet: Alphabet, limit: Int) -> Bool {
-  kept = unchanged(changes, keys.size)
-  are_in_order(changes, keys.size)
-    and is_sound(saved(keys, changes), alphabet, limit)
-    and every run in 0..=kept.size {
-      holds_batch(
-        changes,
-        run_start(kept, run, keys.size),
-        run_end(kept, run, keys.size),
-        keys,
-        alphabet,
-      )
-    }
-}
-
-spec fn is_changed(changes: [Change], at: Int) -> Bool {
-  changes.any(change => change.position == at)
-}
-
-spec fn are_in_order(changes: [Change], size: Int) -> Bool {
-  every j in 0..changes.size {
-    changes[j].position < size and every i in 0..j { changes[i].position < changes[j].position }
-  }
-}
-
-// Whether the changes to a range of positions are the batch between the keys just outside it.
-spec fn holds_batch(
-  changes: [Change],
-  from: Int,
-  to: Int,
-  keys: [Text?],
-  alphabet: Alphabet,
-) -> Bool {
-  every change in changes {
-    if from <= change.position < to {
-      is_placed(
-        change.key.bytes,
-        change.position - from,
-        to - from,
-        key_at(keys, from - 1),
-        key_at(keys, to),
-        alphabet,
-      )
-    }
-  }
-}
-
-// There's a run, which may be empty, before each kept item and after the last.
-spec fn run_start(kept: [Int], run: Int, size: Int) -> Int {
-  if run <= 0 { 0 } else { run_end(kept, run - 1, size) + 1 }
-}
-
-spec fn run_end(kept: [Int], run: Int, size: Int) -> Int { kept.get(run) else size }
-
-spec fn key_at(keys: [Text?], at: Int) -> Text? {
-  if 0 <= at < keys.size { keys[at] } else { none }
-}
-
-// What's true of a batch's digits is true of its texts.
-proof fn spelling_keeps_rules(
-  keys: [List<u8>],
-  low: List<u8>?,
-  high: List<u8>?,
-  alphabet: Alphabet,
-) {
-  require format.are_rising_keys(keys, alphabet.base())
-  require if low is some(from) {
-    format.is_key(from, alphabet.base()) and every key in keys { from < key }
-  }
-
-  require if high is some(to) {
-    format.is_key(to, alphabet.base()) and every key in keys { key < to }
-  }
-
-  claim every key in keys {
-    is_key(alphabet.spelling_of(key), alphabet)
-      and alphabet.digits_of(alphabet.spelling_of(key)) == key
-  } by {
-    // A key's text reads back as the digits that it was made from.
-    alphabets.digits_read_back(alphabet, key)
-  }
-
-  claim every key in keys {
-    if low is some(from) { alphabet.spelling_of(from) < alphabet.spelling_of(key) }
-  } by {
-    if low is some(from) { alphabets.spelling_keeps_order(alphabet, from, key) }
-  }
-
-  claim every key in keys {
-    if high is some(to) { alphabet.spelling_of(key) < alphabet.spelling_of(to) }
-  } by {
-    // Texts sort as their digits do.
-    if high is some(to) { alphabets.spelling_keeps_order(alphabet, key, to) }
-  }
-
-  claim every j in 0..keys.size {
-    every i in 0..j {
-      alphabet.spelling_of(keys[i]) < alphabet.spelling_of(keys[j])
-    }
-  } by {
-    // The same goes for any two keys of the batch.
-    alphabets.spelling_keeps_order(alphabet, keys[i], keys[j])
-  }
 }

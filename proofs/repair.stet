@@ -1,4 +1,4 @@
-// The definitions and lemmas for the proofs of `repair`.
+// The proof that the rules allow `repair`'s changes. fewest.stet shows that none are better.
 
 part of sortkeys
 
