@@ -10,8 +10,8 @@
 part proofs/choice
 
 import ./alphabet { Base }
+import ./arithmetic { value }
 import ./format { is_key }
-import ./numbers { value }
 import ./positions { position }
 import ./room
 import ./scale { Number, Scale, numbers_sort_by_amount }

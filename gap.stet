@@ -7,14 +7,11 @@
 part proofs/gap
 
 import ./alphabet { Base, are_digits }
-import ./format { are_rising_keys, completed, is_key, is_valid, run_size, whole_size_of }
-import ./numbers {
-  digit_decides_order, ends_by, one_digit_changed, rounded_up, same_value, value,
-  value_decides_order, value_is_in_range, value_of_nothing,
+import ./arithmetic {
+  Count, digit_at, digit_decides_order, ends_by, plus, rounded_up, same_value, significant_size,
+  value, value_decides_order, value_is_in_range, value_of_nothing,
 }
-
-// The number of keys in a batch. The limit is the most items that a List can hold.
-pub type Count = Int where 0 <= it <= 1 << 48
+import ./format { are_rising_keys, completed, is_key, is_valid, run_size, whole_size_of }
 
 // The numbers that have `width` digits. `steps` is the distance between the bounds, once the lower
 // is rounded down to the grid and the upper is rounded up, so `steps - 1` points lie between them.
@@ -94,30 +91,6 @@ fn coarsest_grid(lower: [u8], upper: [u8], count: Count, base: Base) -> Grid {
   }
 }
 
-// Returns the point that's `offset` steps above this one on its grid.
-internal fn plus(take point: List<u8>, offset: Int, base: Base) -> List<u8> {
-  proved require are_digits(point, base) and 0 <= offset <= 1 << 56
-  proved require value(point, point.size, base) + offset < base.power(point.size)
-  claim are_digits(result, base) and result.size == (old point).size
-  claim value(result, result.size, base) == value(old point, result.size, base) + offset
-
-  spec width = point.size
-  spec total = value(point, width, base) + offset
-  var carry = offset
-  for at in reverse 0..point.size {
-    invariant value(point, width, base) + carry * base.power(width - at) == total
-
-    spec before = point
-    sum = carry + point[at]
-    point[at] = u8(sum % base)
-    proof one_digit_changed(before, point, at, width, base)
-    carry = sum / base
-  }
-
-  proof value_is_in_range(point, width, base)
-  point
-}
-
 // Returns the key that has the same value as this point.
 fn key_at(take point: List<u8>, base: Base) -> List<u8> {
   proved require are_digits(point, base) and value(point, point.size, base) > 0
@@ -133,17 +106,6 @@ fn key_at(take point: List<u8>, base: Base) -> List<u8> {
   proof same_value(key, whole_point, whole_point.size, base)
   key
 }
-
-// Returns the number of digits, leaving out any zeros at the end.
-internal fn significant_size(digits: [u8]) -> Size {
-  claim result <= digits.size and ends_by(digits, result)
-  claim result == 0 or digits[result - 1] != 0
-
-  if digits.find_last_where(digit => digit != 0) is some(at) { at + 1 } else { 0 }
-}
-
-// A number's digits go on as zeros forever.
-internal fn digit_at(digits: [u8], at: Int) -> u8 { digits.get(at) else 0 }
 
 // The claims are written in terms of these definitions.
 

@@ -9,8 +9,11 @@
 part proofs/positions
 
 import ./alphabet { Base, are_digits }
+import ./arithmetic {
+  carry_adds_one, digit, first_digits_bound_value, same_value, top_digits_fall_one_short, value,
+  value_decides_order, zeros_multiply,
+}
 import ./format { is_key, run_size, whole_size_of }
-import ./numbers { digit, same_value, value, value_decides_order, value_is_in_range }
 
 // The position of a key's whole part.
 internal spec fn position(key: [u8], base: Int) -> Int {

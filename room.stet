@@ -5,9 +5,8 @@
 // the room beside a key is the rest of its own tier, and then each tier out to the last of those.
 
 import ./alphabet { Base }
+import ./arithmetic { Count, value }
 import ./format { is_key, is_valid, middle_digit, top_digit, whole_size, whole_size_of }
-import ./gap { Count }
-import ./numbers { value }
 import ./positions {
   lead_size, place_in_tier, position, position_is_in_tier, tier_count, tier_of, tier_size,
   tier_start, tiers_start_in_order,

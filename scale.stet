@@ -8,9 +8,11 @@
 part proofs/scale
 
 import ./alphabet { Base, are_digits }
+import ./arithmetic {
+  Count, digit_at, plus, same_value, significant_size, top_digits_are_highest, value,
+  value_decides_order, value_is_in_range, zeros_multiply,
+}
 import ./format { top_digit }
-import ./gap { Count, digit_at, plus, significant_size }
-import ./numbers { same_value, value, value_decides_order, value_is_in_range }
 
 // Where a limit's places are split. The first `width` are high, and a step in the last of those is
 // worth `unit`. That's more than any count, so adding one carries at most 1.

@@ -11,18 +11,18 @@ part specs/keys, specs/repair, specs/tags
 part proofs/batch, proofs/fewest, proofs/repair, proofs/tags
 
 import ./alphabet as alphabets
+import ./arithmetic
 import ./choice
 import ./ends
 import ./format
 import ./gap
-import ./numbers
 import ./positions
 import ./room
 
 pub type Alphabet = alphabets.Alphabet
 pub type BadAlphabet = alphabets.BadAlphabet
 pub type Flaw = format.Flaw
-pub type Count = gap.Count
+pub type Count = arithmetic.Count
 
 // Why no keys can be made for a pair of bounds.
 pub type BadBounds = malformed_lower(Flaw) | malformed_upper(Flaw) | equal | reversed

@@ -14,7 +14,7 @@ spec fn is_as_good(changes: [Change], other: [Change], size: Int, limit: Int) ->
 // A key's number among all of those that are within the limit.
 spec fn number_of(key: Text?, alphabet: Alphabet, limit: Int) -> Int {
   if key is some(text) {
-    numbers.value(alphabet.digits_of(text.bytes), limit, alphabet.base())
+    arithmetic.value(alphabet.digits_of(text.bytes), limit, alphabet.base())
   } else {
     0
   }

@@ -11,29 +11,6 @@ internal spec fn is_carried(from: [u8], to: [u8], at: Int, base: Int) -> Bool {
     and (every i in at + 1..whole_size_of(to, base) { digit(to, i) == 0 })
 }
 
-proof fn zeros_multiply(digits: [u8], from: Int, to: Int, base: Base) {
-  require 0 <= from <= to, every at in from..to { digit(digits, at) == 0 }
-  claim value(digits, to, base) == value(digits, from, base) * base.power(to - from)
-
-  if to > from { zeros_multiply(digits, from, to - 1, base) }
-}
-
-proof fn top_digits_fall_one_short(digits: [u8], from: Int, to: Int, base: Base) {
-  require 0 <= from <= to, every at in from..to { digit(digits, at) == base - 1 }
-  claim value(digits, to, base) + 1 == (value(digits, from, base) + 1) * base.power(to - from)
-
-  if to > from { top_digits_fall_one_short(digits, from, to - 1, base) }
-}
-
-proof fn carry_adds_one(from: [u8], to: [u8], at: Int, width: Int, base: Base) {
-  require are_digits(from, base), are_digits(to, base), 0 <= at < width
-  require digit(to, at) == digit(from, at) + 1, every i in 0..at { digit(from, i) == digit(to, i) }
-  require every i in at + 1..width { digit(from, i) == base - 1 and digit(to, i) == 0 }
-  claim value(to, width, base) == value(from, width, base) + 1
-
-  if width > at + 1 { carry_adds_one(from, to, at, width - 1, base) }
-}
-
 proof fn is_last_of_tier(key: [u8], base: Base) {
   require is_key(key, base)
 
@@ -104,14 +81,6 @@ internal proof fn position_is_in_tier(key: [u8], base: Base) {
   }
 
   prove 0 <= place_in_tier(key, base) < tier_count(tier, base)
-}
-
-proof fn first_digits_bound_value(digits: [u8], first: Int, width: Int, base: Base) {
-  require are_digits(digits, base), 0 <= first <= width
-  claim value(digits, first, base) * base.power(width - first) <= value(digits, width, base)
-  claim value(digits, width, base) < (value(digits, first, base) + 1) * base.power(width - first)
-
-  if width > first { first_digits_bound_value(digits, first, width - 1, base) }
 }
 
 internal proof fn tiers_start_in_order(low: Int, high: Int, base: Base) {

@@ -141,7 +141,7 @@ proof fn chain_has_good_bounds(
   } by {
     spec low = items.digits(kept[n - 1])
     spec high = items.digits(kept[n])
-    numbers.value_decides_order(low, high, items.limit, items.base)
+    arithmetic.value_decides_order(low, high, items.limit, items.base)
     if key_at(keys, kept[n - 1]) is some(a) and key_at(keys, kept[n]) is some(b) {
       digits_keep_order(a, b, alphabet)
     }
