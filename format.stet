@@ -45,11 +45,18 @@ internal fn whole_size(digits: [u8], base: Base) -> Int {
   require not digits.is_empty()
   claim result == whole_size_of(digits, base)
 
+  1 + (Int(digits[0]) - middle_digit(base)).abs() + 2 * outermost_run(digits, base)
+}
+
+// Returns how many times the lowest or the highest digit occurs in a row at the start. That's 0 if
+// the first digit is any other.
+internal fn outermost_run(digits: [u8], base: Base) -> Size {
+  require not digits.is_empty()
+  claim result == if digits[0] == 0 or digits[0] == base - 1 { run_size(digits) } else { 0 }
+
   head = digits[0]
-  size = 1 + (Int(head) - middle_digit(base)).abs()
-  if head != 0 and head != top_digit(base) { return size }
-  repeats = digits.find_where(digit => digit != head) else digits.size
-  size + 2 * repeats
+  if head != 0 and head != top_digit(base) { return 0 }
+  digits.find_where(digit => digit != head) else digits.size
 }
 
 internal fn check(digits: [u8], base: Base) fails Flaw {

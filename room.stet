@@ -6,7 +6,9 @@
 
 import ./alphabet { Base }
 import ./arithmetic { Count, value }
-import ./format { is_key, is_valid, middle_digit, top_digit, whole_size, whole_size_of }
+import ./format {
+  is_key, is_valid, middle_digit, outermost_run, top_digit, whole_size, whole_size_of,
+}
 import ./positions {
   lead_size, place_in_tier, position, position_is_in_tier, tier_count, tier_of, tier_size,
   tier_start, tiers_start_in_order,
@@ -80,8 +82,7 @@ fn lead_digits(key: [u8], base: Base) -> Size {
   proved require is_key(key, base)
   claim result == lead_size(key, base)
 
-  if key[0] != 0 and key[0] != top_digit(base) { return 1 }
-  key.find_where(digit => digit != key[0]) else key.size
+  max(outermost_run(key, base), 1)
 }
 
 fn places_in(tier: Int, base: Base) -> Count {
