@@ -1,11 +1,14 @@
 // Converts between a key's text and its digits. A digit is a character's position in the alphabet,
 // so digits sort as their characters do.
 
-// The number of characters in an alphabet. ASCII has 128.
-internal type Base = Int where 2 <= it <= 128
+// The largest alphabet is all of ASCII.
+internal const max_base = 128
+
+// The number of characters in an alphabet.
+internal type Base = Int where 2 <= it <= max_base
 
 // The characters that keys are made of.
-pub type Alphabet { characters: List<u8> } where 2 <= characters.size <= 128
+pub type Alphabet { characters: List<u8> } where 2 <= characters.size <= max_base
   claim is_ascending_ascii(@characters)
 
 // Why some characters can't be an alphabet. Each number is a byte offset.

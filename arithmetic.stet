@@ -3,14 +3,22 @@
 
 part proofs/arithmetic
 
-import ./alphabet { Base, are_digits }
+import ./alphabet { Base, are_digits, max_base }
 
-// The number of keys in a batch. The limit is the most items that a List can hold.
-pub type Count = Int where 0 <= it <= 1 << 48
+// The most items that a List can hold, and so the most keys in a batch or a repair.
+internal const max_count = 1 << 48
+
+// The number of keys in a batch, from 0 to 2^48.
+pub type Count = Int where 0 <= it <= max_count
+
+// The most that's added to a value at once, which is far from overflowing an Int. A batch's grid is
+// one digit finer than a grid with at most `count` steps, so it has little more than `count * base`
+// steps. Doubling that covers what the bounds' own digits add.
+internal const max_offset = 2 * max_count * max_base
 
 // Adds `offset` to the value of these digits. The sum has to fit in as many.
 internal fn plus(take digits: List<u8>, offset: Int, base: Base) -> List<u8> {
-  proved require are_digits(digits, base) and 0 <= offset <= 1 << 56
+  proved require are_digits(digits, base) and 0 <= offset <= max_offset
   proved require value(digits, digits.size, base) + offset < base.power(digits.size)
   claim are_digits(result, base) and result.size == (old digits).size
   claim value(result, result.size, base) == value(old digits, result.size, base) + offset

@@ -8,8 +8,8 @@ part proofs/gap
 
 import ./alphabet { Base, are_digits }
 import ./arithmetic {
-  Count, digit_at, digit_decides_order, ends_by, plus, rounded_up, same_value, significant_size,
-  value, value_decides_order, value_is_in_range, value_of_nothing,
+  Count, digit_at, digit_decides_order, ends_by, max_offset, plus, rounded_up, same_value,
+  significant_size, value, value_decides_order, value_is_in_range, value_of_nothing,
 }
 import ./format { are_rising_keys, completed, is_key, is_valid, run_size, whole_size_of }
 
@@ -60,7 +60,7 @@ internal fn keys_between(lower: [u8], upper: [u8], count: Count, base: Base) -> 
 
 fn coarsest_grid(lower: [u8], upper: [u8], count: Count, base: Base) -> Grid {
   require is_valid(lower, base) and is_valid(upper, base) and lower < upper
-  claim count < result.steps <= 1 << 56
+  claim count < result.steps <= max_offset
   claim result.width == grid_width(lower, upper, count, base)
   claim result.steps == steps_between(lower, upper, result.width, base)
   claim every coarser in 0..result.width { steps_between(lower, upper, coarser, base) <= count }
@@ -79,7 +79,7 @@ fn coarsest_grid(lower: [u8], upper: [u8], count: Count, base: Base) -> Grid {
 
     // Past the end of both bounds, each digit multiplies the room by the base.
     invariant if width >= longest { distance >= base.power(width - longest) }
-    invariant distance < 1 << 56 and width <= longest + max(distance, 0)
+    invariant distance < max_offset and width <= longest + max(distance, 0)
     decreases max(longest - width, 0)
       + if width < longest { count + 1 } else { max(count + 1 - distance, 0) }
 

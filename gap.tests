@@ -25,5 +25,6 @@ test "a batch takes another digit only when it doesn't fit" {
 }
 
 test "the largest batch's grid doesn't overflow" {
-  expect coarsest_grid([64], [65, 0], 1 << 48, 128) == Grid { width: 8, steps: 1 << 49 }
+  expect coarsest_grid([64], [65, 0], arithmetic.max_count, 128)
+    == Grid { width: 8, steps: 1 << 49 }
 }

@@ -3,9 +3,10 @@
 //
 // The whole parts within a limit are those of the tiers around the middle (see positions.stet). So
 // the room beside a key is the rest of its own tier, and then each tier out to the last of those.
+// They can be too many for an Int, so they're only counted up to `max_count`, the largest batch.
 
 import ./alphabet { Base }
-import ./arithmetic { Count, value }
+import ./arithmetic { Count, max_count, value }
 import ./format {
   is_key, is_valid, middle_digit, outermost_run, top_digit, whole_size, whole_size_of,
 }
@@ -13,9 +14,6 @@ import ./positions {
   lead_size, place_in_tier, position, position_is_in_tier, tier_count, tier_of, tier_size,
   tier_start, tiers_start_in_order,
 }
-
-// Whole parts can be too many for an Int, so they're only counted up to the largest batch.
-const plenty = 1 << 48
 
 // Whether `keys_before` would keep within a limit that the bound is within.
 internal fn fits_before(upper: [u8], count: Count, limit: Int, base: Base) -> Bool {
@@ -27,7 +25,7 @@ internal fn fits_before(upper: [u8], count: Count, limit: Int, base: Base) -> Bo
   lowest = -reach(limit, base / 2)
   var tier = key_tier(upper, base), room = places_before(upper, base)
   while room < count and tier > lowest {
-    invariant min(room, plenty) == min(position(upper, base) - tier_start(tier, base), plenty)
+    invariant min(room, max_count) == min(position(upper, base) - tier_start(tier, base), max_count)
     decreases tier - lowest
 
     tier -= 1
@@ -48,8 +46,8 @@ internal fn fits_after(lower: [u8], count: Count, limit: Int, base: Base) -> Boo
   highest = reach(limit, (base - 1) / 2)
   var tier = key_tier(lower, base), room = places_after(lower, base)
   while room < count and tier < highest {
-    invariant min(room, plenty)
-      == min(tier_start(tier + 1, base) - 1 - position(lower, base), plenty)
+    invariant min(room, max_count)
+      == min(tier_start(tier + 1, base) - 1 - position(lower, base), max_count)
     decreases highest - tier
 
     tier += 1
@@ -87,15 +85,15 @@ fn lead_digits(key: [u8], base: Base) -> Size {
 
 fn places_in(tier: Int, base: Base) -> Count {
   proved require tier > Int.min_value()
-  claim result == min(tier_count(tier, base), plenty)
+  claim result == min(tier_count(tier, base), max_count)
 
   is_inner = -(base / 2) < tier < (base - 1) / 2
   var places: Count = if is_inner { 1 } else { (base - 1) * base }
   for done in 0..tier.abs() {
     invariant places
-      == min(if is_inner { base.power(done) } else { (base - 1) * base.power(done + 1) }, plenty)
+      == min(if is_inner { base.power(done) } else { (base - 1) * base.power(done + 1) }, max_count)
 
-    places = min(places * base, plenty)
+    places = min(places * base, max_count)
   }
 
   places
@@ -104,19 +102,19 @@ fn places_in(tier: Int, base: Base) -> Count {
 // Returns how many whole parts of a key's tier come before its own.
 fn places_before(key: [u8], base: Base) -> Count {
   proved require is_key(key, base)
-  claim result == min(place_in_tier(key, base), plenty)
+  claim result == min(place_in_tier(key, base), max_count)
 
   lead = lead_digits(key, base)
   var places: Count = 0
   spec var exact = 0
   for at in lead..whole_size(key, base) {
-    invariant places == min(exact, plenty) and exact >= 0
+    invariant places == min(exact, max_count) and exact >= 0
     invariant exact
       == value(key[lead..], at - lead, base)
         - if at > lead and key[0] == 0 { base.power(at - lead - 1) } else { 0 }
 
     least = if at == lead and key[0] == 0 { 1 } else { 0 }
-    places = min(places * base + key[at] - least, plenty)
+    places = min(places * base + key[at] - least, max_count)
     spec exact = exact * base + key[at] - least
   }
 
@@ -126,13 +124,14 @@ fn places_before(key: [u8], base: Base) -> Count {
 // Returns how many whole parts of a key's tier come after its own.
 fn places_after(key: [u8], base: Base) -> Count {
   proved require is_key(key, base)
-  claim result == min(tier_count(tier_of(key, base), base) - 1 - place_in_tier(key, base), plenty)
+  claim result
+    == min(tier_count(tier_of(key, base), base) - 1 - place_in_tier(key, base), max_count)
 
   lead = lead_digits(key, base)
   var places: Count = 0
   spec var exact = 0
   for at in lead..whole_size(key, base) {
-    invariant places == min(exact, plenty) and exact >= 0
+    invariant places == min(exact, max_count) and exact >= 0
     invariant exact
       == base.power(at - lead)
         - 1
@@ -140,7 +139,7 @@ fn places_after(key: [u8], base: Base) -> Count {
         - if at > lead and key[0] == base - 1 { base.power(at - lead - 1) } else { 0 }
 
     most = if at == lead and key[0] == top_digit(base) { base - 2 } else { base - 1 }
-    places = min(places * base + most - key[at], plenty)
+    places = min(places * base + most - key[at], max_count)
     spec exact = exact * base + most - key[at]
   }
 

@@ -21,19 +21,19 @@ test "room is counted in tiers that have more whole parts than an Int holds" {
   top = [u8(60)] + List.filled(28, u8(61)) + [59]
   expect keys_after(top, 3, 62).map(key => key.size) == [30, 30, 33]
   expect fits_after(top, 2, 32, 62) and not fits_after(top, 3, 32, 62)
-  expect fits_after(top, plenty, 33, 62) and fits_before(top, plenty, 30, 62)
+  expect fits_after(top, max_count, 33, 62) and fits_before(top, max_count, 30, 62)
 
   bottom = [u8(1)] + List.filled(29, u8(0)) + [2]
   expect keys_before(bottom, 3, 62).map(key => key.size) == [34, 31, 31]
   expect fits_before(bottom, 2, 33, 62) and not fits_before(bottom, 3, 33, 62)
-  expect fits_before(bottom, plenty, 34, 62) and fits_after(bottom, plenty, 31, 62)
+  expect fits_before(bottom, max_count, 34, 62) and fits_after(bottom, max_count, 31, 62)
 }
 
 test "the largest batch fits the largest limit" {
   base = each(2, 3, 62, 128)
   middle = first_keys(1, base)[0]
-  expect fits_before(middle, plenty, Int.max_value(), base)
-  expect fits_after(middle, plenty, Int.max_value(), base)
+  expect fits_before(middle, max_count, Int.max_value(), base)
+  expect fits_after(middle, max_count, Int.max_value(), base)
 }
 
 // With no keys kept, half of the others go on each side of the middle one.

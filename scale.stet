@@ -7,15 +7,16 @@
 
 part proofs/scale
 
-import ./alphabet { Base, are_digits }
+import ./alphabet { Base, are_digits, max_base }
 import ./arithmetic {
-  Count, digit_at, plus, same_value, significant_size, top_digits_are_highest, value,
+  Count, digit_at, max_count, plus, same_value, significant_size, top_digits_are_highest, value,
   value_decides_order, value_is_in_range, zeros_multiply,
 }
 import ./format { top_digit }
 
 // Where a limit's places are split. The first `width` are high, and a step in the last of those is
-// worth `unit`. That's more than any count, so adding one carries at most 1.
+// worth `unit`. That's more than any count, so adding one carries at most 1. It's the first power
+// of the base that's so large, and so is at most `max_base` times the largest count.
 internal type Scale {
   internal readonly limit: Int,
   internal readonly base: Base,
@@ -23,7 +24,7 @@ internal type Scale {
   unit: Int,
 }
   claim min(@limit, 0) <= @width <= @limit and @unit == @base.power(@limit - @width)
-  claim 1 <= @unit <= 1 << 55 and (@width <= 0 or @unit > 1 << 48)
+  claim 1 <= @unit <= max_count * max_base and (@width <= 0 or @unit > max_count)
 
 internal type Number { high: List<u8>, low: Int }
 
@@ -31,7 +32,7 @@ internal fn Scale.new(limit: Int, base: Base) -> Scale {
   claim result.limit == limit and result.base == base
 
   var width = limit, unit = 1
-  while width > 0 and unit <= 1 << 48 {
+  while width > 0 and unit <= max_count {
     decreases width
 
     width -= 1

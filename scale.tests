@@ -17,9 +17,9 @@ test "a batch fits a limit exactly when its keys do" {
 }
 
 test "the largest batch needs 49 more digits in base 2" {
-  expect not fits_between([1, 0, 0], [1, 0, 1], 1 << 48, 3 + 48, 2)
-  expect fits_between([1, 0, 0], [1, 0, 1], 1 << 48, 3 + 49, 2)
-  expect fits_between([1, 0, 0], [1, 0, 1], 1 << 48, Int.max_value(), 2)
+  expect not fits_between([1, 0, 0], [1, 0, 1], max_count, 3 + 48, 2)
+  expect fits_between([1, 0, 0], [1, 0, 1], max_count, 3 + 49, 2)
+  expect fits_between([1, 0, 0], [1, 0, 1], max_count, Int.max_value(), 2)
 }
 
 test "a count carries through a long run of top digits" {
@@ -33,7 +33,7 @@ test "a count that passes the highest number still sorts last" {
   limit = each(1..40)
   scale = Scale.new(limit, 10)
   highest = List.filled(limit, u8(9))
-  numbers = [0, 1, 1 << 48].map(count => scale.number_after(highest, count))
+  numbers = [0, 1, max_count].map(count => scale.number_after(highest, count))
   for i, a in numbers {
     for j, b in numbers { expect a.is_at_most(b) == (i <= j) }
   }
