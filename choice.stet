@@ -12,7 +12,7 @@ part proofs/choice
 import ./alphabet { Base }
 import ./arithmetic { value }
 import ./format { is_key }
-import ./positions { position }
+import ./ranks { rank }
 import ./room
 import ./scale { Number, Scale, numbers_sort_by_amount }
 
@@ -202,13 +202,13 @@ internal spec fn Items.slack(self, at: Int) -> Int {
 internal spec fn Items.has_room_before(self, at: Int) -> Bool {
   opaque
 
-  position(@digits(at), @base) - at >= room.first_within(@limit, @base)
+  rank(@digits(at), @base) - at >= room.first_within(@limit, @base)
 }
 
 internal spec fn Items.has_room_after(self, at: Int) -> Bool {
   opaque
 
-  position(@digits(at), @base) + (@keys.size - 1 - at) <= room.last_within(@limit, @base)
+  rank(@digits(at), @base) + (@keys.size - 1 - at) <= room.last_within(@limit, @base)
 }
 
 // Whether these items form a chain that leaves room for all of the others. No items always do.

@@ -7,9 +7,9 @@ import ./format {
   are_rising_keys, completed, is_key, is_valid, middle_digit, run_size, top_digit, whole_size,
   whole_size_of,
 }
-import ./positions {
-  carry_moves_one_position, is_short_near_bound, is_short_near_middle, is_whole, middle_is_at_zero,
-  position, size_limit,
+import ./ranks {
+  carry_moves_one_rank, is_short_near_bound, is_short_near_middle, is_whole, middle_is_at_zero,
+  rank, size_limit,
 }
 
 // Returns consecutive whole keys around the middle of the alphabet, where they're shortest.
@@ -30,7 +30,7 @@ internal fn keys_after(lower: [u8], count: Size, base: Base) -> List<List<u8>> {
   require is_valid(lower, base)
   claim result.size == count and are_rising_keys(result, base)
   claim every key in result { lower < key }
-  claim are_counted_from(result, position(lower, base) + 1, base)
+  claim are_counted_from(result, rank(lower, base) + 1, base)
   claim every key in result { key.size <= size_limit(lower.size, count, base) } by {
     is_short_near_bound(key, lower, count, base)
   }
@@ -39,7 +39,7 @@ internal fn keys_after(lower: [u8], count: Size, base: Base) -> List<List<u8>> {
   for made in 0..count {
     invariant keys.size == made and is_key(key, base) and lower <= key
     invariant every earlier in keys { lower < earlier and earlier <= key }
-    invariant position(key, base) == position(lower, base) + made
+    invariant rank(key, base) == rank(lower, base) + made
 
     key = next_whole(key, base)
     keys.push(key)
@@ -52,7 +52,7 @@ internal fn keys_before(upper: [u8], count: Size, base: Base) -> List<List<u8>> 
   require is_valid(upper, base)
   claim result.size == count and are_rising_keys(result, base)
   claim every key in result { key < upper }
-  claim are_counted_from(result, position(upper, base) - count, base)
+  claim are_counted_from(result, rank(upper, base) - count, base)
   claim every key in result { key.size <= size_limit(upper.size, count, base) } by {
     is_short_near_bound(key, upper, count, base)
   }
@@ -61,7 +61,7 @@ internal fn keys_before(upper: [u8], count: Size, base: Base) -> List<List<u8>> 
   for made in 0..count {
     invariant keys.size == made and is_key(key, base) and key <= upper
     invariant every earlier in keys { is_key(earlier, base) and key <= earlier and earlier < upper }
-    invariant position(key, base) == position(upper, base) - made
+    invariant rank(key, base) == rank(upper, base) - made
 
     key = previous_whole(key, base)
     keys.push(key)
@@ -75,7 +75,7 @@ internal fn keys_before(upper: [u8], count: Size, base: Base) -> List<List<u8>> 
 fn next_whole(key: [u8], base: Base) -> List<u8> {
   require is_valid(key, base)
   claim is_whole(result, base) and key < result
-  claim position(result, base) == position(key, base) + 1
+  claim rank(result, base) == rank(key, base) + 1
 
   whole = key[..whole_size(key, base)]
   at = whole.find_last_where(digit => digit != top_digit(base))
@@ -84,7 +84,7 @@ fn next_whole(key: [u8], base: Base) -> List<u8> {
   var prefix = copy whole[..at]
   prefix.push(whole[at] + 1)
   next = completed(prefix, 0, base)
-  proof carry_moves_one_position(key, next, at, base)
+  proof carry_moves_one_rank(key, next, at, base)
   next
 }
 
@@ -92,7 +92,7 @@ fn next_whole(key: [u8], base: Base) -> List<u8> {
 fn previous_whole(key: [u8], base: Base) -> List<u8> {
   require is_valid(key, base)
   claim is_whole(result, base) and result < key
-  claim position(result, base) == position(key, base) - 1
+  claim rank(result, base) == rank(key, base) - 1
 
   whole = key[..whole_size(key, base)]
   at = whole.find_last_where(digit => digit != 0)
@@ -101,13 +101,13 @@ fn previous_whole(key: [u8], base: Base) -> List<u8> {
   var prefix = copy whole[..at]
   prefix.push(whole[at] - 1)
   previous = completed(prefix, top_digit(base), base)
-  proof carry_moves_one_position(previous, key, at, base)
+  proof carry_moves_one_rank(previous, key, at, base)
   previous
 }
 
-// Whether these are the whole keys at consecutive positions, beginning with `first`.
+// Whether these are the whole keys at consecutive ranks, beginning with `first`.
 internal spec fn are_counted_from(keys: [List<u8>], first: Int, base: Int) -> Bool {
   every at in 0..keys.size {
-    is_whole(keys[at], base) and position(keys[at], base) == first + at
+    is_whole(keys[at], base) and rank(keys[at], base) == first + at
   }
 }

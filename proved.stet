@@ -2,10 +2,10 @@
 
 import ./alphabet as alphabets
 import ./gap
-import ./positions
+import ./ranks
 import ./sortkeys {
   Alphabet, are_good_bounds, base62, between, between_tagged, end_size_limit, is_key, is_placed,
-  is_tag, is_whole, position,
+  is_tag, is_whole, rank,
 }
 
 pub type Side = front | back
@@ -17,11 +17,11 @@ pub fn grow_at_ends(start: Str, sides: [Side], alphabet: Alphabet) -> (Text, Tex
     succeeds and max(result.0.size, result.1.size) <= end_size_limit(start, sides.size, alphabet)
   }
 
-  spec from = position(start.bytes, alphabet)
+  spec from = rank(start.bytes, alphabet)
   claim if is_key(start.bytes, alphabet) {
     succeeds
-      and position(result.0.bytes, alphabet) == from - sides.count_of(:front)
-      and position(result.1.bytes, alphabet) == from + sides.count_of(:back)
+      and rank(result.0.bytes, alphabet) == from - sides.count_of(:front)
+      and rank(result.1.bytes, alphabet) == from + sides.count_of(:back)
   }
 
   var first: Text = start, last: Text = start
@@ -67,18 +67,18 @@ pub proof fn only_one_key_is_placed(
       gap.grid_width(alphabet.digits_of(from.bytes), alphabet.digits_of(to.bytes), count, base)
     gap.one_key_has_a_value(one, other, width, base)
   } else {
-    if one < other { positions.positions_follow_order(one, other, base) }
-    if other < one { positions.positions_follow_order(other, one, base) }
+    if one < other { ranks.ranks_follow_order(one, other, base) }
+    if other < one { ranks.ranks_follow_order(other, one, base) }
   }
 }
 
-// Whole keys sort as their positions do, so keys at consecutive positions skip none.
-pub proof fn whole_keys_sort_by_position(a: [u8], b: [u8], alphabet: Alphabet) {
+// Whole keys sort as their ranks do, so keys at consecutive ranks skip none.
+pub proof fn whole_keys_sort_by_rank(a: [u8], b: [u8], alphabet: Alphabet) {
   require is_whole(a, alphabet), is_whole(b, alphabet), a < b
-  claim position(a, alphabet) < position(b, alphabet)
+  claim rank(a, alphabet) < rank(b, alphabet)
 
   alphabets.spelling_keeps_order(alphabet, alphabet.digits_of(a), alphabet.digits_of(b))
-  positions.positions_follow_order(alphabet.digits_of(a), alphabet.digits_of(b), alphabet.base())
+  ranks.ranks_follow_order(alphabet.digits_of(a), alphabet.digits_of(b), alphabet.base())
 }
 
 // Two writers with different tags who fill the same gap never get the same key.
@@ -115,7 +115,7 @@ pub proof fn tags_of_one_length_never_meet(
 spec fn is_near(key: Str, start: Str, steps: Int, alphabet: Alphabet) -> Bool {
   is_key(key.bytes, alphabet)
     and (key == start or is_whole(key.bytes, alphabet))
-    and -steps <= position(key.bytes, alphabet) - position(start.bytes, alphabet) <= steps
+    and -steps <= rank(key.bytes, alphabet) - rank(start.bytes, alphabet) <= steps
 }
 
 proof fn near_is_short(key: Str, start: Str, steps: Int, alphabet: Alphabet) {
@@ -123,7 +123,7 @@ proof fn near_is_short(key: Str, start: Str, steps: Int, alphabet: Alphabet) {
     key.size <= end_size_limit(start, steps, alphabet)
   } by {
     if key != start {
-      positions.is_short_near_bound(
+      ranks.is_short_near_bound(
         alphabet.digits_of(key.bytes),
         alphabet.digits_of(start.bytes),
         steps,

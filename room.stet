@@ -1,7 +1,7 @@
 // Says whether the keys that ends.stet would count from a bound keep within a limit on their size,
 // without making them.
 //
-// The whole parts within a limit are those of the tiers around the middle (see positions.stet). So
+// The whole parts within a limit are those of the tiers around the middle (see ranks.stet). So
 // the room beside a key is the rest of its own tier, and then each tier out to the last of those.
 // They can be too many for an Int, so they're only counted up to `max_count`, the largest batch.
 
@@ -10,9 +10,9 @@ import ./arithmetic { Count, max_count, value }
 import ./format {
   is_key, is_valid, middle_digit, outermost_run, top_digit, whole_size, whole_size_of,
 }
-import ./positions {
-  lead_size, place_in_tier, position, position_is_in_tier, tier_count, tier_of, tier_size,
-  tier_start, tiers_start_in_order,
+import ./ranks {
+  lead_size, place_in_tier, rank, rank_is_in_tier, tier_count, tier_of, tier_size, tier_start,
+  tiers_start_in_order,
 }
 
 // Whether `keys_before` would keep within a limit that the bound is within.
@@ -20,12 +20,12 @@ internal fn fits_before(upper: [u8], count: Count, limit: Int, base: Base) -> Bo
   require is_valid(upper, base) and upper.size <= limit
   claim never panics
   claim terminates
-  claim result == (position(upper, base) - count >= first_within(limit, base))
+  claim result == (rank(upper, base) - count >= first_within(limit, base))
 
   lowest = -reach(limit, base / 2)
   var tier = key_tier(upper, base), room = places_before(upper, base)
   while room < count and tier > lowest {
-    invariant min(room, max_count) == min(position(upper, base) - tier_start(tier, base), max_count)
+    invariant min(room, max_count) == min(rank(upper, base) - tier_start(tier, base), max_count)
     decreases tier - lowest
 
     tier -= 1
@@ -41,13 +41,13 @@ internal fn fits_after(lower: [u8], count: Count, limit: Int, base: Base) -> Boo
   require is_valid(lower, base) and lower.size <= limit
   claim never panics
   claim terminates
-  claim result == (position(lower, base) + count <= last_within(limit, base))
+  claim result == (rank(lower, base) + count <= last_within(limit, base))
 
   highest = reach(limit, (base - 1) / 2)
   var tier = key_tier(lower, base), room = places_after(lower, base)
   while room < count and tier < highest {
     invariant min(room, max_count)
-      == min(tier_start(tier + 1, base) - 1 - position(lower, base), max_count)
+      == min(tier_start(tier + 1, base) - 1 - rank(lower, base), max_count)
     decreases highest - tier
 
     tier += 1
@@ -148,7 +148,7 @@ fn places_after(key: [u8], base: Base) -> Count {
 
 // The claims are written in terms of these definitions.
 
-// The positions of the first and the last whole parts that are within a limit.
+// The ranks of the first and the last whole parts that are within a limit.
 internal spec fn first_within(limit: Int, base: Int) -> Int {
   tier_start(-reach_of(limit, base / 2), base)
 }
@@ -162,7 +162,7 @@ spec fn reach_of(limit: Int, edge: Int) -> Int {
 }
 
 // This shows that those two definitions are right.
-internal proof fn size_decides_position(key: [u8], limit: Int, base: Base) {
+internal proof fn size_decides_rank(key: [u8], limit: Int, base: Base) {
   require is_key(key, base)
 
   spec fits = whole_size_of(key, base) <= limit
@@ -171,11 +171,11 @@ internal proof fn size_decides_position(key: [u8], limit: Int, base: Base) {
   spec highest = reach_of(limit, (base - 1) / 2)
 
   claim fits == (lowest <= tier <= highest)
-  claim fits == (first_within(limit, base) <= position(key, base) <= last_within(limit, base))
+  claim fits == (first_within(limit, base) <= rank(key, base) <= last_within(limit, base))
 
   // A whole part's size depends only on its tier, and the tiers lie in order.
   prove whole_size_of(key, base) == tier_size(tier, base)
-  position_is_in_tier(key, base)
+  rank_is_in_tier(key, base)
   if lowest <= tier {
     tiers_start_in_order(lowest, tier, base)
   } else {

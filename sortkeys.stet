@@ -16,7 +16,7 @@ import ./choice
 import ./ends
 import ./format
 import ./gap
-import ./positions
+import ./ranks
 import ./room
 
 pub type Alphabet = alphabets.Alphabet

@@ -30,8 +30,8 @@ spec fn has_room(from: Int, to: Int, keys: [Text?], alphabet: Alphabet, limit: I
   match (lower, upper) {
     (some(_), some(_)) =>
       number_of(upper, alphabet, limit) - number_of(lower, alphabet, limit) > count
-    (some(key), none) => position(key.bytes, alphabet) + count <= last
-    (none, some(key)) => position(key.bytes, alphabet) - count >= first
+    (some(key), none) => rank(key.bytes, alphabet) + count <= last
+    (none, some(key)) => rank(key.bytes, alphabet) - count >= first
     (none, none) => count == 0 or (first <= -((count - 1) / 2) and count / 2 <= last)
   }
 }
@@ -46,17 +46,17 @@ spec fn is_usable(key: Text?, alphabet: Alphabet, limit: Int) -> Bool {
   key is some(text) and is_key(text.bytes, alphabet) and text.size <= limit
 }
 
-proof fn size_decides_position(key: Text?, alphabet: Alphabet, limit: Int) {
+proof fn size_decides_rank(key: Text?, alphabet: Alphabet, limit: Int) {
   claim if key is some(text) and is_key(text.bytes, alphabet) {
     is_inside = room.first_within(limit, alphabet.base())
-      <= position(text.bytes, alphabet)
+      <= rank(text.bytes, alphabet)
       <= room.last_within(limit, alphabet.base())
     (if text.size <= limit { is_inside })
       and (if is_inside and is_whole(text.bytes, alphabet) { text.size <= limit })
   }
 
   if key is some(text) and is_key(text.bytes, alphabet) {
-    room.size_decides_position(alphabet.digits_of(text.bytes), limit, alphabet.base())
+    room.size_decides_rank(alphabet.digits_of(text.bytes), limit, alphabet.base())
   }
 }
 
@@ -95,7 +95,7 @@ proof fn repair_keeps_usable_keys(
   saving_sets_keys(keys, changes)
 }
 
-// The new key of an item in a run is within the limit, and so is its position.
+// The new key of an item in a run is within the limit, and so is its rank.
 proof fn new_key_is_inside(
   changes: [Change],
   run: Int,
@@ -120,12 +120,12 @@ proof fn new_key_is_inside(
       alphabet,
     )
     and room.first_within(limit, alphabet.base())
-      <= position(key.bytes, alphabet)
+      <= rank(key.bytes, alphabet)
       <= room.last_within(limit, alphabet.base())
 
   unchanged_rises(changes, keys.size)
   prove 0 <= at < keys.size and not kept.has(at)
-  size_decides_position(key_at(saved(keys, changes), at), alphabet, limit)
+  size_decides_rank(key_at(saved(keys, changes), at), alphabet, limit)
 }
 
 proof fn repair_has_room(
@@ -151,8 +151,8 @@ proof fn repair_has_room(
     new_key_is_inside(changes, run, from, keys, alphabet, limit)
     new_key_is_inside(changes, run, to - 1, keys, alphabet, limit)
   } else {
-    size_decides_position(key_at(keys, from - 1), alphabet, limit)
-    size_decides_position(key_at(keys, to), alphabet, limit)
+    size_decides_rank(key_at(keys, from - 1), alphabet, limit)
+    size_decides_rank(key_at(keys, to), alphabet, limit)
   }
 }
 
@@ -228,9 +228,9 @@ proof fn new_key_fits(
       alphabet.base(),
     )
   } else {
-    size_decides_position(lower, alphabet, limit)
-    size_decides_position(upper, alphabet, limit)
-    size_decides_position(key, alphabet, limit)
+    size_decides_rank(lower, alphabet, limit)
+    size_decides_rank(upper, alphabet, limit)
+    size_decides_rank(key, alphabet, limit)
   }
 }
 

@@ -20,7 +20,7 @@ proof fn prefix_is_in_a_gap(key: Str, lower: Str?, upper: Str, alphabet: Alphabe
   require is_placed(key.bytes, 0, 1, lower, upper, alphabet), key.bytes.is_prefix_of(upper.bytes)
   claim lower is not none
 
-  positions.prefix_has_same_position(
+  ranks.prefix_has_same_rank(
     alphabet.digits_of(key.bytes),
     alphabet.digits_of(upper.bytes),
     alphabet.base(),

@@ -9,7 +9,7 @@ pub spec fn is_key(text: [u8], alphabet: Alphabet) -> Bool {
 
 // Whether a text is a valid key that has no fraction.
 pub spec fn is_whole(text: [u8], alphabet: Alphabet) -> Bool {
-  alphabet.covers(text) and positions.is_whole(alphabet.digits_of(text), alphabet.base())
+  alphabet.covers(text) and ranks.is_whole(alphabet.digits_of(text), alphabet.base())
 }
 
 pub spec fn are_good_bounds(lower: Str?, upper: Str?, alphabet: Alphabet) -> Bool {
@@ -67,20 +67,24 @@ pub spec fn is_placed(
   }
 
   first = match (lower, upper) {
-    (some(from), _) => position(from.bytes, alphabet) + 1
-    (none, some(to)) => position(to.bytes, alphabet) - count
+    (some(from), _) => rank(from.bytes, alphabet) + 1
+    (none, some(to)) => rank(to.bytes, alphabet) - count
     (none, none) => -((count - 1) / 2)
   }
 
-  is_whole(key, alphabet) and position(key, alphabet) == first + index
+  is_whole(key, alphabet) and rank(key, alphabet) == first + index
 }
 
 // The longest that any of `count` keys gets, when they're counted from this bound or from none.
 pub spec fn end_size_limit(bound: Str?, count: Int, alphabet: Alphabet) -> Int {
-  positions.size_limit(if bound is some(key) { key.size } else { 0 }, count, alphabet.base())
+  ranks.size_limit(if bound is some(key) { key.size } else { 0 }, count, alphabet.base())
 }
 
-// How many whole parts a key's own is above the middle one. positions.stet numbers them.
-pub spec fn position(key: [u8], alphabet: Alphabet) -> Int {
-  positions.position(alphabet.digits_of(key), alphabet.base())
+// How many whole parts a key's own is above the middle one. ranks.stet counts them.
+internal spec fn rank(key: [u8], alphabet: Alphabet) -> Int {
+  ranks.rank(alphabet.digits_of(key), alphabet.base())
 }
+
+// The name that callers' claims have for a key's rank, which is how many whole parts its own is
+// above the middle one. Everywhere else, a position is an item's index in its list.
+pub spec fn position(key: [u8], alphabet: Alphabet) -> Int { rank(key, alphabet) }

@@ -1,12 +1,13 @@
-// Numbers the whole parts in order, with the middle one at 0. Only claims and proofs use this.
+// A whole part's rank is how far it is from the middle one, counting whole parts in order. Only
+// claims and proofs use this.
 //
 // The whole parts that have the same first digit and the same size form a tier. In base 10,
 //
 //     tier          -1          0      1           2             4
 //     whole parts   40 to 49    5      60 to 69    700 to 799    9000000 to 9899999
-//     positions     -10 to -1   0      1 to 10     11 to 110     1111 to 901110
+//     ranks         -10 to -1   0      1 to 10     11 to 110     1111 to 901110
 
-part proofs/positions
+part proofs/ranks
 
 import ./alphabet { Base, are_digits }
 import ./arithmetic {
@@ -15,8 +16,8 @@ import ./arithmetic {
 }
 import ./format { is_key, run_size, whole_size_of }
 
-// The position of a key's whole part.
-internal spec fn position(key: [u8], base: Int) -> Int {
+// The rank of a key's whole part.
+internal spec fn rank(key: [u8], base: Int) -> Int {
   tier_start(tier_of(key, base), base) + place_in_tier(key, base)
 }
 
@@ -24,8 +25,8 @@ internal spec fn is_whole(digits: [u8], base: Int) -> Bool {
   is_key(digits, base) and digits.size == whole_size_of(digits, base)
 }
 
-// The longest that a key gets within `count` positions of a bound of this size. With no bound, the
-// size is 0 and positions count from the middle. Whole parts grow by one digit at a time until they
+// The longest that a key gets within `count` ranks of a bound of this size. With no bound, the
+// size is 0 and ranks count from the middle. Whole parts grow by one digit at a time until they
 // reach the ends of the alphabet, then once by three, and from there on by two.
 internal spec fn size_limit(bound_size: Int, count: Int, base: Int) -> Int {
   digits = digit_count(count, base)

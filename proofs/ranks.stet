@@ -1,6 +1,6 @@
-// The lemmas about positions.
+// The lemmas about ranks.
 
-part of positions
+part of ranks
 
 // Whether one whole part is another plus one, where the carry stops at this digit.
 internal spec fn is_carried(from: [u8], to: [u8], at: Int, base: Int) -> Bool {
@@ -39,9 +39,9 @@ proof fn is_first_of_tier(key: [u8], base: Base) {
   if width > 0 { zeros_multiply(key[lead..], 1, width, base) }
 }
 
-internal proof fn carry_moves_one_position(from: [u8], to: [u8], at: Int, base: Base) {
+internal proof fn carry_moves_one_rank(from: [u8], to: [u8], at: Int, base: Base) {
   require is_key(from, base), is_key(to, base), is_carried(from, to, at, base)
-  claim position(to, base) == position(from, base) + 1
+  claim rank(to, base) == rank(from, base) + 1
 
   spec lead = lead_size(from, base)
   if at >= lead and at >= lead_size(to, base) {
@@ -61,17 +61,17 @@ internal proof fn carry_moves_one_position(from: [u8], to: [u8], at: Int, base: 
 
 internal proof fn middle_is_at_zero(key: [u8], base: Base) {
   require is_key(key, base), key[0] == base / 2, every at in 1..key.size { key[at] == 0 }
-  claim position(key, base) == 0
+  claim rank(key, base) == 0
 
   prove lead_size(key, base) == 1
 }
 
-internal proof fn position_is_in_tier(key: [u8], base: Base) {
+internal proof fn rank_is_in_tier(key: [u8], base: Base) {
   require is_key(key, base)
 
   spec tier = tier_of(key, base)
 
-  claim tier_start(tier, base) <= position(key, base) < tier_start(tier + 1, base)
+  claim tier_start(tier, base) <= rank(key, base) < tier_start(tier + 1, base)
 
   spec lead = lead_size(key, base)
   spec width = whole_size_of(key, base) - lead
@@ -101,15 +101,15 @@ proof fn crossing_takes_many_steps(tier: Int, count: Int, base: Base) {
 
 internal proof fn is_short_near_bound(key: [u8], bound: [u8], count: Int, base: Base) {
   require is_whole(key, base), is_key(bound, base)
-  require -count <= position(key, base) - position(bound, base) <= count
+  require -count <= rank(key, base) - rank(bound, base) <= count
   claim key.size <= size_limit(bound.size, count, base)
 
   spec tier = tier_of(key, base)
   spec start = tier_of(bound, base)
 
   // Unless the key is in the tier next to the bound's, the count has crossed all of the one before.
-  position_is_in_tier(key, base)
-  position_is_in_tier(bound, base)
+  rank_is_in_tier(key, base)
+  rank_is_in_tier(bound, base)
   if tier > 0 and start < tier - 1 {
     tiers_start_in_order(start + 1, tier - 1, base)
     crossing_takes_many_steps(tier - 1, count, base)
@@ -122,11 +122,11 @@ internal proof fn is_short_near_bound(key: [u8], bound: [u8], count: Int, base: 
 }
 
 internal proof fn is_short_near_middle(key: [u8], count: Int, base: Base) {
-  require is_whole(key, base), -count <= position(key, base) <= count
+  require is_whole(key, base), -count <= rank(key, base) <= count
   claim key.size <= size_limit(0, count, base)
 
   spec tier = tier_of(key, base)
-  position_is_in_tier(key, base)
+  rank_is_in_tier(key, base)
   if tier > 0 {
     tiers_start_in_order(0, tier - 1, base)
     crossing_takes_many_steps(tier - 1, count, base)
@@ -146,15 +146,15 @@ proof fn tiers_follow_order(a: [u8], b: [u8], base: Base) {
   if a[0] == b[0] and run_size(a) != run_size(b) { less_past(a, b, min(run_size(a), run_size(b))) }
 }
 
-internal proof fn positions_follow_order(a: [u8], b: [u8], base: Base) {
+internal proof fn ranks_follow_order(a: [u8], b: [u8], base: Base) {
   require is_whole(a, base), is_whole(b, base), a < b
-  claim position(a, base) < position(b, base)
+  claim rank(a, base) < rank(b, base)
 
   tiers_follow_order(a, b, base)
   if tier_of(a, base) < tier_of(b, base) {
     // Tiers don't overlap.
-    position_is_in_tier(a, base)
-    position_is_in_tier(b, base)
+    rank_is_in_tier(a, base)
+    rank_is_in_tier(b, base)
     tiers_start_in_order(tier_of(a, base) + 1, tier_of(b, base), base)
   } else {
     spec lead = lead_size(a, base)
@@ -165,9 +165,9 @@ internal proof fn positions_follow_order(a: [u8], b: [u8], base: Base) {
   }
 }
 
-internal proof fn prefix_has_same_position(key: [u8], longer: [u8], base: Base) {
+internal proof fn prefix_has_same_rank(key: [u8], longer: [u8], base: Base) {
   require is_key(key, base), is_key(longer, base), key.is_prefix_of(longer)
-  claim position(key, base) == position(longer, base)
+  claim rank(key, base) == rank(longer, base)
 
   spec lead = lead_size(key, base)
   same_value(key[lead..], longer[lead..], whole_size_of(key, base) - lead, base)
