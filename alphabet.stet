@@ -1,4 +1,4 @@
-// Converts between a key's text and its digits. A digit is a character's position in the alphabet,
+// Converts between a key's text and its digits. A digit is a character's index in the alphabet,
 // so digits sort as their characters do.
 
 // The largest alphabet is all of ASCII.

@@ -25,7 +25,7 @@ test "all of ASCII is an alphabet" {
   expect Alphabet.new(all).base() == 128
 }
 
-test "a digit is its character's position" {
+test "a digit is its character's index" {
   alphabet = Alphabet.new("-az")
   expect alphabet.decode("za-a") == [2, 1, 0, 1]
   expect alphabet.encode([2, 1, 0, 1]) == "za-a"

@@ -3,9 +3,9 @@
 // The kept keys form a chain, in which each can follow the one before. Finding the longest is the
 // longest increasing subsequence problem, which takes one binary search for each item.
 //
-// A limit doesn't spoil that. Number all of the keys that are within it, in order. Then one item
-// can follow another if the keys' numbers are at least as far apart as the items' positions. So
-// along a chain, the number minus the position never falls.
+// A limit doesn't spoil that. Take each key's value, with as many digits as the limit allows. Then
+// one item can follow another if the keys' values are at least as far apart as the items'
+// positions. So along a chain, the value minus the position never falls.
 
 part proofs/choice
 
@@ -14,7 +14,7 @@ import ./arithmetic { value }
 import ./format { is_key }
 import ./ranks { rank }
 import ./room
-import ./scale { Number, Scale, numbers_sort_by_amount }
+import ./scale { Scale, SplitValue, splits_sort_by_value }
 
 // A list under repair. A key is none if it's missing, malformed or over the limit.
 internal type Items {
@@ -89,21 +89,21 @@ fn Items.longest_chains(self) -> List<Chain> {
 
   // One long key may be compared with every item, so the search reads these and not the keys. Each
   // is a head's slack, plus the list's size to keep it from being negative.
-  var slacks = List<Number>()
+  var slacks = List<SplitValue>()
   scale = Scale.new(@limit, @base)
   for at in reverse 0..@keys.size {
     invariant @are_longest(chains, at) and @are_heads(heads, chains, at)
     invariant slacks.size == heads.size
-      and every n in 0..heads.size { scale.is_number(slacks[n], @slack(heads[n]) + @keys.size) }
+      and every n in 0..heads.size { scale.is_split(slacks[n], @slack(heads[n]) + @keys.size) }
 
     if @keys[at] is none { continue }
-    slack = scale.number_after(@key(at), @keys.size - at)
+    slack = scale.value_plus(@key(at), @keys.size - at)
     rest = slacks.partition_point(other => slack.is_at_most(other))
-    prove scale.is_number(slack, @slack(at) + @keys.size)
+    prove scale.is_split(slack, @slack(at) + @keys.size)
     prove every n in 0..heads.size {
       slack.is_at_most(slacks[n]) == (@slack(at) <= @slack(heads[n]))
     } by {
-      numbers_sort_by_amount(
+      splits_sort_by_value(
         scale,
         slack,
         @slack(at) + @keys.size,
@@ -192,7 +192,7 @@ internal spec fn Items.digits(self, at: Int) -> [u8] {
   if 0 <= at < @keys.size and @keys[at] is some(key) { key } else { [] }
 }
 
-// A key's number among those within the limit, minus its item's position.
+// A key's value, minus its item's position.
 internal spec fn Items.slack(self, at: Int) -> Int {
   opaque
 

@@ -1,8 +1,8 @@
 // Makes keys between two others.
 //
-// Here a key is read as a number from 0 to 1, with all of its digits after the point. The numbers
-// that have a given count of digits form a grid. We find the coarsest grid that has enough points
-// between the bounds, and take evenly spaced ones.
+// The values that have a given count of digits form a grid, and each digit more makes it finer, as
+// with decimal fractions. We find the coarsest grid that has enough points between the bounds, and
+// take evenly spaced ones.
 
 part proofs/gap
 
@@ -13,7 +13,7 @@ import ./arithmetic {
 }
 import ./format { are_rising_keys, completed, is_key, is_valid, run_size, whole_size_of }
 
-// The numbers that have `width` digits. `steps` is the distance between the bounds, once the lower
+// The values that have `width` digits. `steps` is the distance between the bounds, once the lower
 // is rounded down to the grid and the upper is rounded up, so `steps - 1` points lie between them.
 type Grid { width: Size, steps: Int }
 
@@ -43,7 +43,7 @@ internal fn keys_between(lower: [u8], upper: [u8], count: Count, base: Base) -> 
 
     offset = grid.steps.mul_div(index + 1, count + 1, :floor) else never
     proof offsets_rise(grid.steps, count, index, last_offset, offset)
-    key = key_at(plus(start, offset, base), base)
+    key = key_of_point(plus(start, offset, base), base)
     proof point_is_between(lower, key, upper, grid.width, base)
     proof point_is_short(lower, key, upper, grid.width, count, base)
     prove every earlier in keys { earlier < key } by {
@@ -92,7 +92,7 @@ fn coarsest_grid(lower: [u8], upper: [u8], count: Count, base: Base) -> Grid {
 }
 
 // Returns the key that has the same value as this point.
-fn key_at(take point: List<u8>, base: Base) -> List<u8> {
+fn key_of_point(take point: List<u8>, base: Base) -> List<u8> {
   proved require are_digits(point, base) and value(point, point.size, base) > 0
   claim is_key(result, base) and ends_by(result, (old point).size)
   claim value(result, (old point).size, base) == value(old point, (old point).size, base)

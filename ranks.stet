@@ -18,7 +18,7 @@ import ./format { is_key, run_size, whole_size_of }
 
 // The rank of a key's whole part.
 internal spec fn rank(key: [u8], base: Int) -> Int {
-  tier_start(tier_of(key, base), base) + place_in_tier(key, base)
+  tier_start(tier_of(key, base), base) + rank_in_tier(key, base)
 }
 
 internal spec fn is_whole(digits: [u8], base: Int) -> Bool {
@@ -54,7 +54,7 @@ internal spec fn lead_size(key: [u8], base: Int) -> Int {
   if digit(key, 0) == 0 or digit(key, 0) == base - 1 { run_size(key) } else { min(1, key.size) }
 }
 
-internal spec fn place_in_tier(key: [u8], base: Int) -> Int {
+internal spec fn rank_in_tier(key: [u8], base: Int) -> Int {
   lead = lead_size(key, base)
   width = whole_size_of(key, base) - lead
 

@@ -11,7 +11,7 @@ import ./format {
   is_key, is_valid, middle_digit, outermost_run, top_digit, whole_size, whole_size_of,
 }
 import ./ranks {
-  lead_size, place_in_tier, rank, rank_is_in_tier, tier_count, tier_of, tier_size, tier_start,
+  lead_size, rank, rank_in_tier, rank_is_in_tier, tier_count, tier_of, tier_size, tier_start,
   tiers_start_in_order,
 }
 
@@ -23,13 +23,13 @@ internal fn fits_before(upper: [u8], count: Count, limit: Int, base: Base) -> Bo
   claim result == (rank(upper, base) - count >= first_within(limit, base))
 
   lowest = -reach(limit, base / 2)
-  var tier = key_tier(upper, base), room = places_before(upper, base)
+  var tier = key_tier(upper, base), room = wholes_before(upper, base)
   while room < count and tier > lowest {
     invariant min(room, max_count) == min(rank(upper, base) - tier_start(tier, base), max_count)
     decreases tier - lowest
 
     tier -= 1
-    room += places_in(tier, base)
+    room += wholes_in(tier, base)
   }
 
   proof tiers_start_in_order(lowest, tier, base)
@@ -44,14 +44,14 @@ internal fn fits_after(lower: [u8], count: Count, limit: Int, base: Base) -> Boo
   claim result == (rank(lower, base) + count <= last_within(limit, base))
 
   highest = reach(limit, (base - 1) / 2)
-  var tier = key_tier(lower, base), room = places_after(lower, base)
+  var tier = key_tier(lower, base), room = wholes_after(lower, base)
   while room < count and tier < highest {
     invariant min(room, max_count)
       == min(tier_start(tier + 1, base) - 1 - rank(lower, base), max_count)
     decreases highest - tier
 
     tier += 1
-    room += places_in(tier, base)
+    room += wholes_in(tier, base)
   }
 
   proof tiers_start_in_order(tier + 1, highest + 1, base)
@@ -83,55 +83,55 @@ fn lead_digits(key: [u8], base: Base) -> Size {
   max(outermost_run(key, base), 1)
 }
 
-fn places_in(tier: Int, base: Base) -> Count {
+// Returns how many whole parts a tier has.
+fn wholes_in(tier: Int, base: Base) -> Count {
   proved require tier > Int.min_value()
   claim result == min(tier_count(tier, base), max_count)
 
   is_inner = -(base / 2) < tier < (base - 1) / 2
-  var places: Count = if is_inner { 1 } else { (base - 1) * base }
+  var wholes: Count = if is_inner { 1 } else { (base - 1) * base }
   for done in 0..tier.abs() {
-    invariant places
+    invariant wholes
       == min(if is_inner { base.power(done) } else { (base - 1) * base.power(done + 1) }, max_count)
 
-    places = min(places * base, max_count)
+    wholes = min(wholes * base, max_count)
   }
 
-  places
+  wholes
 }
 
 // Returns how many whole parts of a key's tier come before its own.
-fn places_before(key: [u8], base: Base) -> Count {
+fn wholes_before(key: [u8], base: Base) -> Count {
   proved require is_key(key, base)
-  claim result == min(place_in_tier(key, base), max_count)
+  claim result == min(rank_in_tier(key, base), max_count)
 
   lead = lead_digits(key, base)
-  var places: Count = 0
+  var wholes: Count = 0
   spec var exact = 0
   for at in lead..whole_size(key, base) {
-    invariant places == min(exact, max_count) and exact >= 0
+    invariant wholes == min(exact, max_count) and exact >= 0
     invariant exact
       == value(key[lead..], at - lead, base)
         - if at > lead and key[0] == 0 { base.power(at - lead - 1) } else { 0 }
 
     least = if at == lead and key[0] == 0 { 1 } else { 0 }
-    places = min(places * base + key[at] - least, max_count)
+    wholes = min(wholes * base + key[at] - least, max_count)
     spec exact = exact * base + key[at] - least
   }
 
-  places
+  wholes
 }
 
 // Returns how many whole parts of a key's tier come after its own.
-fn places_after(key: [u8], base: Base) -> Count {
+fn wholes_after(key: [u8], base: Base) -> Count {
   proved require is_key(key, base)
-  claim result
-    == min(tier_count(tier_of(key, base), base) - 1 - place_in_tier(key, base), max_count)
+  claim result == min(tier_count(tier_of(key, base), base) - 1 - rank_in_tier(key, base), max_count)
 
   lead = lead_digits(key, base)
-  var places: Count = 0
+  var wholes: Count = 0
   spec var exact = 0
   for at in lead..whole_size(key, base) {
-    invariant places == min(exact, max_count) and exact >= 0
+    invariant wholes == min(exact, max_count) and exact >= 0
     invariant exact
       == base.power(at - lead)
         - 1
@@ -139,11 +139,11 @@ fn places_after(key: [u8], base: Base) -> Count {
         - if at > lead and key[0] == base - 1 { base.power(at - lead - 1) } else { 0 }
 
     most = if at == lead and key[0] == top_digit(base) { base - 2 } else { base - 1 }
-    places = min(places * base + most - key[at], max_count)
+    wholes = min(wholes * base + most - key[at], max_count)
     spec exact = exact * base + most - key[at]
   }
 
-  places
+  wholes
 }
 
 // The claims are written in terms of these definitions.

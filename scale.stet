@@ -1,9 +1,10 @@
-// Numbers the keys that are within a limit, in a form that's quick to compare.
+// Holds the values of the keys that are within a limit, in a form that's quick to compare.
 //
-// A key's number is its digits, filled out with zeros to the limit. That can be far longer than the
-// key, so the zeros are never written or read. The last few places are held as an Int, which has
-// room to add to, and the others as digits that stop at the last one that isn't zero. So making or
-// comparing a number costs no more than reading its own key, whatever the limit or the other key.
+// Here a key's value is what its digits spell, filled out with zeros to the limit. That can be far
+// longer than the key, so the zeros are never written or read. The value is split in two. The last
+// few digits are held as an Int, which has room to add to, and the others as a list that stops at
+// the last one that isn't zero. So making or comparing a value costs no more than reading its own
+// key, whatever the limit or the other key.
 
 part proofs/scale
 
@@ -14,7 +15,7 @@ import ./arithmetic {
 }
 import ./format { top_digit }
 
-// Where a limit's places are split. The first `width` are high, and a step in the last of those is
+// Where a limit's digits are split. The first `width` are high, and a step in the last of those is
 // worth `unit`. That's more than any count, so adding one carries at most 1. It's the first power
 // of the base that's so large, and so is at most `max_base` times the largest count.
 internal type Scale {
@@ -26,7 +27,7 @@ internal type Scale {
   claim min(@limit, 0) <= @width <= @limit and @unit == @base.power(@limit - @width)
   claim 1 <= @unit <= max_count * max_base and (@width <= 0 or @unit > max_count)
 
-internal type Number { high: List<u8>, low: Int }
+internal type SplitValue { high: List<u8>, low: Int }
 
 internal fn Scale.new(limit: Int, base: Base) -> Scale {
   claim result.limit == limit and result.base == base
@@ -42,14 +43,14 @@ internal fn Scale.new(limit: Int, base: Base) -> Scale {
   Scale { limit, base, width, unit }
 }
 
-// Returns the number that's `count` after a key's own.
-internal fn Scale.number_after(self, key: [u8], count: Count) -> Number {
+// Returns a key's value plus `count`.
+internal fn Scale.value_plus(self, key: [u8], count: Count) -> SplitValue {
   proved require are_digits(key, @base) and key.size <= @limit
   claim never panics
   claim terminates
-  claim @is_number(result, value(key, @limit, @base) + count)
+  claim @is_split(result, value(key, @limit, @base) + count)
 
-  var low = @low_places(key) + count
+  var low = @low_value(key) + count
   var high = copy key.first_items(@width)
   proof same_value(high, key, @width, @base)
 
@@ -65,11 +66,11 @@ internal fn Scale.number_after(self, key: [u8], count: Count) -> Number {
   spec with_zeros = high
   high.truncate(significant_size(high))
   proof same_value(high, with_zeros, @width, @base)
-  Number { high, low }
+  SplitValue { high, low }
 }
 
-// Returns what a key's digits come to in the places after the high ones.
-fn Scale.low_places(self, key: [u8]) -> Int {
+// Returns the value of a key's digits after the high ones.
+fn Scale.low_value(self, key: [u8]) -> Int {
   proved require are_digits(key, @base) and key.size <= @limit
   claim 0 <= result < @unit and (result == 0 or key.size > @width)
   claim value(key, @limit, @base) == value(key, @width, @base) * @unit + result
@@ -91,22 +92,22 @@ fn Scale.low_places(self, key: [u8]) -> Int {
   low
 }
 
-// `numbers_sort_by_amount` shows that this is the order of what they stand for.
-internal fn Number.is_at_most(self, other: Number) -> Bool {
+// `splits_sort_by_value` shows that this is the order of their values.
+internal fn SplitValue.is_at_most(self, other: SplitValue) -> Bool {
   @high < other.high or (@high == other.high and @low <= other.low)
 }
 
 // The claims are written in terms of this definition.
 
-// Whether a number is this amount, written as the top of this file describes.
-internal spec fn Scale.is_number(self, number: Number, amount: Int) -> Bool {
+// Whether this is `full_value`, split as the top of this file describes.
+internal spec fn Scale.is_split(self, split: SplitValue, full_value: Int) -> Bool {
   opaque
 
-  high = value(number.high, @width, @base)
-  amount == high * @unit + number.low
-    and are_digits(number.high, @base)
-    and number.high.size <= @width
-    and number.high.last() != 0
-    and number.low >= 0
-    and (number.low < @unit or high + 1 == @base.power(@width))
+  high = value(split.high, @width, @base)
+  full_value == high * @unit + split.low
+    and are_digits(split.high, @base)
+    and split.high.size <= @width
+    and split.high.last() != 0
+    and split.low >= 0
+    and (split.low < @unit or high + 1 == @base.power(@width))
 }

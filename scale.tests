@@ -1,9 +1,9 @@
 import ./gap { keys_between }
 
-// Whether there are `count` numbers between those of two keys.
+// Whether there are `count` values between those of two keys.
 fn fits_between(lower: [u8], upper: [u8], count: Count, limit: Int, base: Base) -> Bool {
   scale = Scale.new(limit, base)
-  not scale.number_after(upper, 0).is_at_most(scale.number_after(lower, count))
+  not scale.value_plus(upper, 0).is_at_most(scale.value_plus(lower, count))
 }
 
 test "a batch fits a limit exactly when its keys do" {
@@ -29,12 +29,12 @@ test "a count carries through a long run of top digits" {
   expect not fits_between(lower, [6, 0], 3, run + 2, 10)
 }
 
-test "a count that passes the highest number still sorts last" {
+test "a count that passes the highest value still sorts last" {
   limit = each(1..40)
   scale = Scale.new(limit, 10)
   highest = List.filled(limit, u8(9))
-  numbers = [0, 1, max_count].map(count => scale.number_after(highest, count))
-  for i, a in numbers {
-    for j, b in numbers { expect a.is_at_most(b) == (i <= j) }
+  values = [0, 1, max_count].map(count => scale.value_plus(highest, count))
+  for i, a in values {
+    for j, b in values { expect a.is_at_most(b) == (i <= j) }
   }
 }

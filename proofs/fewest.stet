@@ -11,8 +11,8 @@ spec fn is_as_good(changes: [Change], other: [Change], size: Int, limit: Int) ->
     and choice.is_no_worse(unchanged(changes, size), unchanged(other, size))
 }
 
-// A key's number among all of those that are within the limit.
-spec fn number_of(key: Text?, alphabet: Alphabet, limit: Int) -> Int {
+// A key's value, with as many digits as the limit allows.
+spec fn value_of(key: Text?, alphabet: Alphabet, limit: Int) -> Int {
   if key is some(text) {
     arithmetic.value(alphabet.digits_of(text.bytes), limit, alphabet.base())
   } else {
@@ -29,7 +29,7 @@ spec fn has_room(from: Int, to: Int, keys: [Text?], alphabet: Alphabet, limit: I
   last = room.last_within(limit, alphabet.base())
   match (lower, upper) {
     (some(_), some(_)) =>
-      number_of(upper, alphabet, limit) - number_of(lower, alphabet, limit) > count
+      value_of(upper, alphabet, limit) - value_of(lower, alphabet, limit) > count
     (some(key), none) => rank(key.bytes, alphabet) + count <= last
     (none, some(key)) => rank(key.bytes, alphabet) - count >= first
     (none, none) => count == 0 or (first <= -((count - 1) / 2) and count / 2 <= last)
@@ -60,13 +60,13 @@ proof fn size_decides_rank(key: Text?, alphabet: Alphabet, limit: Int) {
   }
 }
 
-proof fn numbers_rise(keys: [Text?], from: Int, to: Int, alphabet: Alphabet, limit: Int) {
+proof fn values_rise(keys: [Text?], from: Int, to: Int, alphabet: Alphabet, limit: Int) {
   require is_sound(keys, alphabet, limit), 0 <= from <= to < keys.size
-  claim number_of(keys[to], alphabet, limit) - number_of(keys[from], alphabet, limit) >= to - from
+  claim value_of(keys[to], alphabet, limit) - value_of(keys[from], alphabet, limit) >= to - from
   decreases to
 
   if from < to {
-    numbers_rise(keys, from, to - 1, alphabet, limit)
+    values_rise(keys, from, to - 1, alphabet, limit)
     if keys[to - 1] is some(a) and keys[to] is some(b) {
       digits_keep_order(a, b, alphabet)
       gap.order_decides_value(
@@ -146,7 +146,7 @@ proof fn repair_has_room(
   repair_keeps_usable_keys(changes, keys, alphabet, limit)
 
   if 0 < run < kept.size {
-    numbers_rise(saved(keys, changes), from - 1, to, alphabet, limit)
+    values_rise(saved(keys, changes), from - 1, to, alphabet, limit)
   } else if from < to {
     new_key_is_inside(changes, run, from, keys, alphabet, limit)
     new_key_is_inside(changes, run, to - 1, keys, alphabet, limit)

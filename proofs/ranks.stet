@@ -20,7 +20,7 @@ proof fn is_last_of_tier(key: [u8], base: Base) {
   require width == 0 or digit(key, lead) == if key[0] == base - 1 { base - 2 } else { base - 1 }
   require every i in lead + 1..lead + width { digit(key, i) == base - 1 }
 
-  claim place_in_tier(key, base) == tier_count(tier_of(key, base), base) - 1
+  claim rank_in_tier(key, base) == tier_count(tier_of(key, base), base) - 1
 
   if width > 0 { top_digits_fall_one_short(key[lead..], 1, width, base) }
 }
@@ -34,7 +34,7 @@ proof fn is_first_of_tier(key: [u8], base: Base) {
   require width == 0 or digit(key, lead) == if key[0] == 0 { 1 } else { 0 }
   require every i in lead + 1..lead + width { digit(key, i) == 0 }
 
-  claim place_in_tier(key, base) == 0
+  claim rank_in_tier(key, base) == 0
 
   if width > 0 { zeros_multiply(key[lead..], 1, width, base) }
 }
@@ -80,7 +80,7 @@ internal proof fn rank_is_in_tier(key: [u8], base: Base) {
     first_digits_bound_value(key[lead..], 1, width, base)
   }
 
-  prove 0 <= place_in_tier(key, base) < tier_count(tier, base)
+  prove 0 <= rank_in_tier(key, base) < tier_count(tier, base)
 }
 
 internal proof fn tiers_start_in_order(low: Int, high: Int, base: Base) {

@@ -2,8 +2,14 @@
 
 part of scale
 
-internal proof fn numbers_sort_by_amount(scale: Scale, a: Number, one: Int, b: Number, other: Int) {
-  require scale.is_number(a, one), scale.is_number(b, other)
+internal proof fn splits_sort_by_value(
+  scale: Scale,
+  a: SplitValue,
+  one: Int,
+  b: SplitValue,
+  other: Int,
+) {
+  require scale.is_split(a, one), scale.is_split(b, other)
   claim a.is_at_most(b) == (one <= other)
 
   value_is_in_range(a.high, scale.width, scale.base)
