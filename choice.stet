@@ -5,7 +5,8 @@
 //
 // A limit doesn't spoil that. Take each key's value, with as many digits as the limit allows. Then
 // one item can follow another if the keys' values are at least as far apart as the items'
-// positions. So along a chain, the value minus the position never falls.
+// positions. So along a chain, an item's slack never falls. That's its key's value, plus the count
+// of items from it to the end of the list.
 
 part proofs/choice
 
@@ -37,6 +38,10 @@ internal fn Items.new(take keys: List<List<u8>?>, limit: Int, base: Base) -> Ite
 // The longest chain from an item to the end of the list. Its size is 0 if there's no such chain.
 // `next` is its second item, and is the earliest that could be.
 data Chain { size: Size = 0, next: Size? = none }
+
+// The first item of a chain. One long key may be compared with every item, so its slack is worked
+// out once and kept here.
+data Head { at: Size, slack: SplitValue }
 
 // Returns the positions of the most keys that can be kept, and the earliest ones in a tie. There
 // are none if no chain is allowed.
@@ -85,48 +90,32 @@ fn Items.longest_chains(self) -> List<Chain> {
 
   // `heads[n]` is the earliest item so far that starts a chain of n + 1. It's the easiest of those
   // to precede, and an item that can precede one head can precede the heads of all shorter chains.
-  var heads = List<Size>()
-
-  // One long key may be compared with every item, so the search reads these and not the keys. Each
-  // is a head's slack, plus the list's size to keep it from being negative.
-  var slacks = List<SplitValue>()
+  var heads = List<Head>()
   scale = Scale.new(@limit, @base)
   for at in reverse 0..@keys.size {
     invariant @are_longest(chains, at) and @are_heads(heads, chains, at)
-    invariant slacks.size == heads.size
-      and every n in 0..heads.size { scale.is_split(slacks[n], @slack(heads[n]) + @keys.size) }
+    invariant every n in 0..heads.size { scale.is_split(heads[n].slack, @slack(heads[n].at)) }
 
     if @keys[at] is none { continue }
     slack = scale.value_plus(@key(at), @keys.size - at)
-    rest = slacks.partition_point(other => slack.is_at_most(other))
-    prove scale.is_split(slack, @slack(at) + @keys.size)
+    rest = heads.partition_point(other => slack.is_at_most(other.slack))
+    prove scale.is_split(slack, @slack(at))
     prove every n in 0..heads.size {
-      slack.is_at_most(slacks[n]) == (@slack(at) <= @slack(heads[n]))
+      slack.is_at_most(heads[n].slack) == (@slack(at) <= @slack(heads[n].at))
     } by {
-      splits_sort_by_value(
-        scale,
-        slack,
-        @slack(at) + @keys.size,
-        slacks[n],
-        @slack(heads[n]) + @keys.size,
-      )
+      splits_sort_by_value(scale, slack, @slack(at), heads[n].slack, @slack(heads[n].at))
     }
 
     // The search only tried the heads on each side of `rest`, but their order settles the others.
-    prove rest == 0 or @slack(at) <= @slack(heads[rest - 1])
-    prove rest == heads.size or @slack(at) > @slack(heads[rest])
+    prove rest == 0 or @slack(at) <= @slack(heads[rest - 1].at)
+    prove rest == heads.size or @slack(at) > @slack(heads[rest].at)
 
     // So the item can precede exactly the first `rest` heads.
-    prove every n in 0..heads.size { (n < rest) == (@slack(at) <= @slack(heads[n])) }
+    prove every n in 0..heads.size { (n < rest) == (@slack(at) <= @slack(heads[n].at)) }
     if rest == 0 and not @can_end(at) { continue }
-    chains[at] = Chain { size: rest + 1, next: heads.get(rest - 1) }
-    if rest == heads.size {
-      heads.push(at)
-      slacks.push(slack)
-    } else {
-      heads[rest] = at
-      slacks[rest] = slack
-    }
+    chains[at] = Chain { size: rest + 1, next: heads.get(rest - 1)?.at }
+    head = Head { at, slack }
+    if rest == heads.size { heads.push(head) } else { heads[rest] = head }
   }
 
   chains
@@ -192,11 +181,11 @@ internal spec fn Items.digits(self, at: Int) -> [u8] {
   if 0 <= at < @keys.size and @keys[at] is some(key) { key } else { [] }
 }
 
-// A key's value, minus its item's position.
+// A key's value, plus the count of items from its own to the end of the list.
 internal spec fn Items.slack(self, at: Int) -> Int {
   opaque
 
-  value(@digits(at), @limit, @base) - at
+  value(@digits(at), @limit, @base) + (@keys.size - at)
 }
 
 internal spec fn Items.has_room_before(self, at: Int) -> Bool {

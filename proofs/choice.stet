@@ -31,17 +31,21 @@ spec fn Items.is_unbeaten(self, chains: [Chain], at: Int) -> Bool {
 }
 
 // Whether `heads` is as `longest_chains` describes it, for the items from this one on.
-spec fn Items.are_heads(self, heads: [Size], chains: [Chain], from: Int) -> Bool {
+spec fn Items.are_heads(self, heads: [Head], chains: [Chain], from: Int) -> Bool {
   (every n in 0..heads.size {
-    from <= heads[n] < chains.size and @has_key(heads[n]) and chains[heads[n]].size == n + 1
+    from <= heads[n].at < chains.size
+      and @has_key(heads[n].at)
+      and chains[heads[n].at].size == n + 1
   })
     and (every n in 0..heads.size {
-      every shorter in 0..n { @slack(heads[n]) <= @slack(heads[shorter]) }
+      every shorter in 0..n { @slack(heads[n].at) <= @slack(heads[shorter].at) }
     })
     and every at in max(from, 0)..chains.size {
       size = chains[at].size
       size == 0
-        or (size <= heads.size and heads[size - 1] <= at and @slack(at) <= @slack(heads[size - 1]))
+        or (size <= heads.size
+          and heads[size - 1].at <= at
+          and @slack(at) <= @slack(heads[size - 1].at))
     }
 }
 
