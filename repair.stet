@@ -13,8 +13,7 @@ fn items_of(keys: [Text?], alphabet: Alphabet, limit: Int?) -> choice.Items {
 
 // Returns a key's digits, or none if the key has to be replaced whatever its neighbours are.
 fn keepable(key: Str?, alphabet: Alphabet, limit: Int) -> List<u8>? {
-  claim (result is not none)
-    == (key is some(text) and is_key(text.bytes, alphabet) and text.size <= limit)
+  claim (result is not none) == is_usable(key, alphabet, limit)
   claim if result is some(digits) {
     key is some(text) and digits == alphabet.digits_of(text.bytes)
   }

@@ -42,10 +42,6 @@ spec fn run_has_room(kept: [Int], run: Int, keys: [Text?], alphabet: Alphabet, l
   has_room(run_start(kept, run, keys.size), run_end(kept, run, keys.size), keys, alphabet, limit)
 }
 
-spec fn is_usable(key: Text?, alphabet: Alphabet, limit: Int) -> Bool {
-  key is some(text) and is_key(text.bytes, alphabet) and text.size <= limit
-}
-
 proof fn size_decides_rank(key: Text?, alphabet: Alphabet, limit: Int) {
   claim if key is some(text) and is_key(text.bytes, alphabet) {
     is_inside = room.first_within(limit, alphabet.base())

@@ -5,7 +5,7 @@ part of sortkeys
 // Whether `items` holds the digits of exactly those keys that are valid and within its limit.
 spec fn are_items_of(items: choice.Items, keys: [Text?], alphabet: Alphabet) -> Bool {
   items.base == alphabet.base() and items.keys.size == keys.size and every at in 0..keys.size {
-    if keys[at] is some(key) and is_key(key.bytes, alphabet) and key.size <= items.limit {
+    if keys[at] is some(key) and is_usable(key, alphabet, items.limit) {
       items.has_key(at) and items.digits(at) == alphabet.digits_of(key.bytes)
     } else {
       not items.has_key(at)
@@ -134,7 +134,7 @@ proof fn chain_has_good_bounds(
 ) {
   require are_items_of(items, keys, alphabet), items.is_allowed(kept)
   claim can_stay(kept, keys, alphabet)
-  claim every at in kept { key_at(keys, at) is some(key) and key.size <= items.limit }
+  claim every at in kept { is_usable(key_at(keys, at), alphabet, items.limit) }
 
   prove every n in 1..kept.size {
     key_at(keys, kept[n]) is some(key) and is_between(key, key_at(keys, kept[n - 1]), none)
@@ -191,7 +191,7 @@ proof fn refill_is_repair(
   limit: Int,
 ) {
   require can_stay(kept, keys, alphabet), is_refill(changes, kept, kept.size + 1, keys, alphabet)
-  require every at in kept { key_at(keys, at) is some(key) and key.size <= limit }
+  require every at in kept { is_usable(key_at(keys, at), alphabet, limit) }
   claim unchanged(changes, keys.size) == kept
   claim if changes.all(change => change.key.size <= limit) {
     is_repair(changes, keys, alphabet, limit)
@@ -199,13 +199,7 @@ proof fn refill_is_repair(
 
   same_positions(unchanged(changes, keys.size), kept, keys.size)
   if changes.all(change => change.key.size <= limit) {
-    spec after = saved(keys, changes)
-    prove every at in 0..keys.size {
-      after[at] is some(key)
-        and is_key(key.bytes, alphabet)
-        and key.size <= limit
-        and is_between(key, key_at(after, at - 1), none)
-    } by {
+    prove every at in 0..keys.size { is_sound_at(saved(keys, changes), at, alphabet, limit) } by {
       item_is_sound(changes, kept, keys, alphabet, limit, at)
     }
 
@@ -238,15 +232,9 @@ proof fn item_is_sound(
   at: Int,
 ) {
   require can_stay(kept, keys, alphabet), is_refill(changes, kept, kept.size + 1, keys, alphabet)
-  require every other in kept { key_at(keys, other) is some(key) and key.size <= limit }
+  require every other in kept { is_usable(key_at(keys, other), alphabet, limit) }
   require changes.all(change => change.key.size <= limit), 0 <= at < keys.size
-
-  spec after = saved(keys, changes)
-
-  claim key_at(after, at) is some(key)
-    and is_key(key.bytes, alphabet)
-    and key.size <= limit
-    and is_between(key, key_at(after, at - 1), none)
+  claim is_sound_at(saved(keys, changes), at, alphabet, limit)
 
   spec run = run_of(kept, at)
   spec from = run_start(kept, run, keys.size)

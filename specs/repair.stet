@@ -14,12 +14,18 @@ pub spec fn saved(keys: [Text?], changes: [Change]) -> [Text?] {
 
 // Whether every item has a valid key that's within the limit, and sorts after the one before.
 pub spec fn is_sound(keys: [Text?], alphabet: Alphabet, limit: Int) -> Bool {
-  every at in 0..keys.size {
-    keys[at] is some(key)
-      and is_key(key.bytes, alphabet)
-      and key.size <= limit
-      and is_between(key, key_at(keys, at - 1), none)
-  }
+  every at in 0..keys.size { is_sound_at(keys, at, alphabet, limit) }
+}
+
+spec fn is_sound_at(keys: [Text?], at: Int, alphabet: Alphabet, limit: Int) -> Bool {
+  key_at(keys, at) is some(key)
+    and is_usable(key, alphabet, limit)
+    and is_between(key, key_at(keys, at - 1), none)
+}
+
+// Whether a key is valid and within the limit.
+spec fn is_usable(key: Str?, alphabet: Alphabet, limit: Int) -> Bool {
+  key is some(text) and is_key(text.bytes, alphabet) and text.size <= limit
 }
 
 // The positions that no change names, in order.
