@@ -94,7 +94,13 @@ fn Scale.low_value(self, key: [u8]) -> Int {
 
 // `splits_sort_by_value` shows that this is the order of their values.
 internal fn SplitValue.is_at_most(self, other: SplitValue) -> Bool {
-  @high < other.high or (@high == other.high and @low <= other.low)
+  claim result == (@high < other.high or (@high == other.high and @low <= other.low))
+
+  // A repair spends much of its time here, so this reads the digits once, and not twice.
+  same = @high.common_prefix(other.high).size
+  proof less_past(@high, other.high, same)
+  if same == @high.size { return same < other.high.size or @low <= other.low }
+  same < other.high.size and @high[same] < other.high[same]
 }
 
 // The claims are written in terms of this definition.
