@@ -1,3 +1,5 @@
+import ./tests/helpers { plain_characters }
+
 test "an alphabet needs two characters" {
   expect Alphabet.new(each("", "a")) fails :too_few_characters
   expect Alphabet.new("ab").base() == 2
@@ -20,10 +22,7 @@ test "a refused alphabet's message says what's wrong, and where" {
   expect refusal("acb") == "the alphabet's character at byte 2 is repeated or out of byte order"
 }
 
-test "all of ASCII is an alphabet" {
-  all = List.filled_by(128, at => u8(at)).into_text() else panic("ASCII is text")
-  expect Alphabet.new(all).base() == 128
-}
+test "all of ASCII is an alphabet" { expect Alphabet.new(plain_characters(128)).base() == 128 }
 
 test "a digit is its character's index" {
   alphabet = Alphabet.new("-az")

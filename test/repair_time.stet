@@ -2,6 +2,7 @@
 // the limit. The measure is how long this machine takes just to `check` all of those keys.
 import random
 import sortkeys { Alphabet, batch, between, check, repair }
+import /tests/helpers { base62_characters }
 
 data TooSlow { what: Text, took: Duration, allowed: Duration }
 
@@ -49,9 +50,7 @@ fn long_keys(short: Str, characters: Str) -> List<Text> {
 
 fn main() {
   var rng = random.new(1)
-  for characters in [
-    "01", "0123456789", "0123456789ABCDEFGHIJKLMNOPQRSTUVWXYZabcdefghijklmnopqrstuvwxyz",
-  ] {
+  for characters in ["01", "0123456789", base62_characters] {
     alphabet = Alphabet.new(characters)
     short = between(none, none, alphabet)
 

@@ -1,6 +1,7 @@
 // Keys are stored, and writers on different versions have to agree, so no answer here may change.
 // They were recorded from the first version.
 import sortkeys { Alphabet, base36, base62, batch, between }
+import ./helpers { plain_alphabet, printable_alphabet }
 
 fn keys(alphabet: Alphabet, lower: Str?, upper: Str?, count: Int) -> Text {
   found = batch(lower, upper, count, alphabet)
@@ -66,7 +67,7 @@ test "alphabets of odd size keep their keys" {
   expect keys(five, "2", "30", 5) == "204 213 222 231 24"
   expect keys(five, "144", "40000", 4) == "21 23 30 32"
 
-  printable = Alphabet.new(List.filled_by(95, at => u8(at + 32)).utf8_lossy())
+  printable = printable_alphabet()
   expect keys(printable, none, none, 3) == "N~ O P "
   expect keys(printable, "O", "P ", 1) == "OO"
   expect keys(printable, "O", "P ", 4) == "O3 OF OY Ol"
@@ -75,7 +76,7 @@ test "alphabets of odd size keep their keys" {
 // Inserts batches at the ends and in gaps all through a collection, and returns a checksum of its
 // keys. The arithmetic is written out, so that nothing but the keys can change the answer.
 fn session_checksum(base: Int) -> Int {
-  alphabet = Alphabet.new(List.filled_by(base, at => u8(at)).utf8_lossy())
+  alphabet = plain_alphabet(base)
   var all = batch(none, none, 6, alphabet)
   for round in 0..40 {
     place = match round % 5 {

@@ -1,6 +1,6 @@
 // Tries repairs whose answers were worked out by hand.
 import sortkeys { Alphabet, Change, base36, check, repair }
-import ./helpers { all_keys }
+import ./helpers { all_keys, base62_characters, printable_alphabet }
 
 fn shown(changes: [Change]) -> Text {
   changes.map(change => "{change.position}:{change.key}").join(" ")
@@ -40,7 +40,7 @@ test "the wrong alphabet rewrites a sound list" {
 }
 
 test "a key can end in a space, and is malformed once that's trimmed" {
-  printable = Alphabet.new(List.filled_by(95, at => u8(at + 32)).utf8_lossy())
+  printable = printable_alphabet()
   expect check("P ", printable) succeeds
   expect check("P", printable) fails :too_short
   expect repair(["O", "P", "P!"], printable) == [Change { position: 1, key: "P " }]
@@ -85,7 +85,7 @@ test "a list with no keys fits only as many whole keys as the limit has" {
   expect repair(List<Text?>.filled(126, none), limit: 2) fails :too_small
 
   // Counting those with fractions, there would be enough.
-  expect all_keys("0123456789ABCDEFGHIJKLMNOPQRSTUVWXYZabcdefghijklmnopqrstuvwxyz", 2).size == 186
+  expect all_keys(base62_characters, 2).size == 186
 }
 
 test "a refusal says what's wrong" {

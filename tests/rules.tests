@@ -2,15 +2,9 @@
 import sim
 import sortkeys { Alphabet, batch, between, check }
 import tasks { StopReport, isolated }
-import ./helpers { all_keys }
+import ./helpers { all_keys, base62_characters }
 
-const alphabets: List<Text> = [
-  "01",
-  "abc",
-  " -_~",
-  "0123456789",
-  "0123456789ABCDEFGHIJKLMNOPQRSTUVWXYZabcdefghijklmnopqrstuvwxyz",
-]
+const alphabets: List<Text> = ["01", "abc", " -_~", "0123456789", base62_characters]
 
 // Expects valid keys in strictly increasing order.
 fn expect_ordered(keys: [Text], alphabet: Alphabet) {

@@ -1,7 +1,7 @@
 // Measures how evenly a batch fills a gap, by reading keys as fractions in exact arithmetic.
 import big { Integer }
-import sortkeys { Alphabet, batch }
-import ./helpers { Base, all_keys, key_from, plain_alphabet }
+import sortkeys { batch }
+import ./helpers { Base, all_keys, key_from, plain_alphabet, plain_characters }
 
 // Reads the first `width` digits of a key in a plain alphabet as a number.
 fn rounded_down(key: Str, width: Int, base: Base) -> Integer {
@@ -43,7 +43,7 @@ fn expect_even(lower: Str, upper: Str, count: Int, base: Base) {
 test "a batch is evenly spaced between every two short keys" {
   (base, size) = each((2, 6), (3, 4), (4, 4), (5, 3))
   count = each(1, 2, 7)
-  bounds = all_keys(List.filled_by(base, at => u8(at)).utf8_lossy(), size)
+  bounds = all_keys(plain_characters(base), size)
   expect bounds.size > 20
   for at, lower in bounds {
     for upper in bounds[at + 1..] { expect_even(lower, upper, count, base) }

@@ -2,7 +2,7 @@
 import sortkeys {
   Alphabet, BadBounds, BadTag, Change, base36, batch, between, between_tagged, check, repair,
 }
-import ./helpers { Base, all_keys, key_from, plain_alphabet }
+import ./helpers { Base, all_keys, all_tags, key_from, plain_alphabet }
 
 test "a tag follows the key that the request gets without one" {
   expect between_tagged(none, none, "a7") == "Va7"
@@ -117,17 +117,6 @@ fn expect_signed(lower: Text?, upper: Text?, tags: [Text], alphabet: Alphabet) -
 
   expect keys.size == tags.size
   lowered
-}
-
-// Returns every tag of up to `size` characters.
-fn all_tags(characters: Str, size: Int) -> List<Text> {
-  var tags = List<Text>(), texts: List<Text> = [""]
-  for _ in 0..size {
-    texts = texts.flat_map(text => characters.char_list().map(next => "{text}{next}"))
-    tags.extend(texts.filter(text => not text.ends_with(characters[..1])))
-  }
-
-  tags
 }
 
 test "every short tag gets a key of its own, in every place among short keys" {
