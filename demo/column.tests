@@ -1,5 +1,6 @@
 import random
 import system { FakeLog, FakeStdout }
+import /tests/lists { check_rising, check_sound, with_changes }
 
 // Where each insert goes, after the first.
 type Pattern = between_the_last_two | after_the_last
@@ -17,14 +18,11 @@ fn crowd(pattern: Pattern, column: Size) -> (Int, Int) {
     changed = insert(edit keys, at, column).size
     if changed > 0 { repairs += 1 }
     changes += changed
-    expect keys.size == 201 + done and is_sound(keys, column)
+    expect keys.size == 201 + done
+    expect check_rising(keys, column) succeeds
   }
 
   (repairs, changes)
-}
-
-fn is_sound(keys: [Text], column: Size) -> Bool {
-  keys.all(key => key.size <= column) and every at in 1..keys.size { keys[at - 1] < keys[at] }
 }
 
 test "2,000 crowded inserts into a column of 16 take few repairs" {
@@ -48,7 +46,8 @@ test "in any column, a repair leaves room for more inserts" (column: RoomyColumn
     if insert(edit keys, at, column).is_empty() {
       since_repair += 1
     } else {
-      expect since_repair >= column / 2 and is_sound(keys, column)
+      expect since_repair >= column / 2
+      expect check_rising(keys, column) succeeds
       since_repair = 0
     }
 
@@ -56,7 +55,7 @@ test "in any column, a repair leaves room for more inserts" (column: RoomyColumn
     at = if rng.below(200) == 0 { rng.below(keys.size + 1) } else { at + rng.below(2) }
   }
 
-  expect is_sound(keys, column)
+  expect check_rising(keys, column) succeeds
 }
 
 // Returns whether the list fits, having checked that the column's own limit does no better.
@@ -66,12 +65,7 @@ fn fits(keys: [Text?], column: Size) -> Bool {
     return false
   }
 
-  var saved: List<Text> = keys.map(key => key else "")
-  for change in changes { saved[change.position] = change.key }
-
-  for key in saved { sortkeys.check(key) }
-
-  expect is_sound(saved, column)
+  expect check_sound(with_changes(keys, changes), limit: column) succeeds
   true
 }
 

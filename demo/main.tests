@@ -1,6 +1,7 @@
 import sim
 import system { FakeLog, FakeStdout }
 import tasks
+import /tests/lists { check_rising }
 
 test "each move changes one key" {
   var stdout = FakeStdout.new()
@@ -55,7 +56,7 @@ test "a move puts its card in the place asked for, or panics if there's no such 
   }
 
   var others = moved else panic("both places are on the board")
-  expect every at in 1..others.size { others[at - 1].key < others[at].key }
+  expect check_rising(others.map(card => card.key)) succeeds
   expect others.remove(to).title == cards[from].title
   expect others == cards[..from] + cards[from + 1..]
 }

@@ -1,16 +1,13 @@
 // Runs large requests through a built program: a million keys, and bounds of a million characters.
 import sortkeys { batch, between, between_tagged }
+import /tests/lists { check_sound, longest }
 
 data Wrong { what: Text }
 
-fn verify(what: Str, keys: [Text], count: Int, longest: Int) {
-  for at, key in keys {
-    sortkeys.check(key)
-    if at > 0 and keys[at - 1] >= key { fail Wrong { what: "{what}: key {at} is out of order" } }
-  }
-
-  size = keys.map(key => Int(key.size)).max() else 0
-  if keys.size != count or size != longest {
+fn verify(what: Str, keys: [Text], count: Int, longest_size: Int) {
+  check_sound(keys) catch fault { fail Wrong { what: "{what}: {fault}" } }
+  size = longest(keys)
+  if keys.size != count or size != longest_size {
     fail Wrong { what: "{what}: {keys.size} keys of up to {size} characters" }
   }
 }

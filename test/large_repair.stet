@@ -1,6 +1,7 @@
 // Repairs lists of a million items in a built program, with and without a limit.
 import random
 import sortkeys { Change, base62, batch, repair }
+import /tests/lists { check_sound, with_changes }
 
 data Wrong { what: Text }
 
@@ -9,16 +10,8 @@ const million = 1_000_000
 // Returns a repair's changes, having checked that saving them makes the list sound.
 fn verified(what: Str, keys: [Text?], limit: Int?) -> List<Change> {
   changes = repair(keys, base62, limit)
-  var saved = copy keys
-  for change in changes { saved[change.position] = change.key }
-
-  var last = ""
-  for at, entry in saved {
-    key = entry else fail Wrong { what: "{what}: item {at} has no key" }
-    sortkeys.check(key)
-    if key <= last { fail Wrong { what: "{what}: key {at} is out of order" } }
-    if limit is some(most) and key.size > most { fail Wrong { what: "{what}: key {at} is long" } }
-    last = key
+  check_sound(with_changes(keys, changes), base62, limit) catch fault {
+    fail Wrong { what: "{what}: {fault}" }
   }
 
   changes

@@ -1,6 +1,7 @@
 // Tries what README.md tells callers to do, and what it says goes wrong otherwise. No call can
 // enforce this advice, so these tests also check that it's given.
 import sortkeys { Change, between_tagged, repair }
+import ./lists { with_changes }
 
 const readme: [u8] = embed "../README.md"
 const main_module: [u8] = embed "../sortkeys.stet"
@@ -12,13 +13,7 @@ fn says(text: [u8], words: Str) -> Bool {
   text.utf8_lossy().words().filter(word => word != "//").join(" ").contains(words)
 }
 
-// Returns a list's keys once a repair's changes are saved.
-fn repaired(keys: [Text?]) -> List<Text> {
-  var saved = copy keys
-  for change in repair(keys) { saved[change.position] = change.key }
-
-  saved.map(key => key else panic("every item has a key"))
-}
+fn repaired(keys: [Text?]) -> List<Text> { with_changes(keys, repair(keys)) }
 
 // Returns the position that a new key sorts into.
 fn place_of(key: Str, keys: [Text]) -> Int { keys.count(other => other < key) }

@@ -1,7 +1,8 @@
 // Compares `repair` with a slow model, which tries every choice of keys to keep.
 import random
-import sortkeys { Alphabet, Change, batch, check, repair }
+import sortkeys { Alphabet, Change, batch, repair }
 import ./helpers { Base, all_keys, key_from, plain_alphabet }
+import ./lists { check_sound, with_changes }
 
 fn is_within(key: Str?, limit: Int?) -> Bool {
   if key is some(text) and limit is some(most) { text.size <= most } else { true }
@@ -43,20 +44,11 @@ fn expect_as_model(keys: [Text?], alphabet: Alphabet, limit: Int?) {
   expect answer == model(keys, alphabet, limit)
   changes = answer else return
 
-  var saved = copy keys
-  for change in changes {
-    expect saved[change.position] != change.key
-    saved[change.position] = change.key
-  }
+  for change in changes { expect keys[change.position] != change.key }
 
-  texts = saved.map(key => key else panic("every item has a key"))
-  for at, key in texts {
-    check(key, alphabet)
-    expect is_within(key, limit)
-    expect at == 0 or texts[at - 1] < key
-  }
-
-  expect repair(saved, alphabet, limit).is_empty()
+  saved = with_changes(keys, changes)
+  expect check_sound(saved, alphabet, limit) succeeds
+  expect repair(saved.map(key => some(key)), alphabet, limit).is_empty()
 }
 
 test "every short list is repaired as the model says" {

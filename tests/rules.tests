@@ -3,18 +3,9 @@ import sim
 import sortkeys { Alphabet, batch, between, check }
 import tasks { StopReport, isolated }
 import ./helpers { all_keys, base62_characters }
+import ./lists { check_sound, longest }
 
 const alphabets: List<Text> = ["01", "abc", " -_~", "0123456789", base62_characters]
-
-// Expects valid keys in strictly increasing order.
-fn expect_ordered(keys: [Text], alphabet: Alphabet) {
-  for at, key in keys {
-    check(key, alphabet)
-    expect at == 0 or keys[at - 1] < key
-  }
-}
-
-fn longest(keys: [Text]) -> Int { keys.map(key => Int(key.size)).max() else 0 }
 
 // The number of digits that it takes to write a number.
 fn digit_count(number: Int, base: Int) -> Int {
@@ -31,7 +22,7 @@ test "a batch fits between every two short keys, and is short itself" {
     for upper in bounds[at + 1..] {
       keys = batch(lower, upper, count, alphabet)
       expect keys.size == count
-      expect_ordered([lower] + keys + [upper], alphabet)
+      expect check_sound([lower] + keys + [upper], alphabet) succeeds
       expect longest(keys) <= max(lower.size, upper.size) + digit_count(count, characters.size)
       expect between(upper, lower, alphabet) fails :reversed
     }
@@ -66,7 +57,7 @@ test "a collection stays in order through any edits" (pick: u8, edits: List<Edit
       :remove(from) => if not keys.is_empty() { _ = keys.remove(Int(from) % keys.size) }
     }
 
-    expect_ordered(keys, alphabet)
+    expect check_sound(keys, alphabet) succeeds
   }
 }
 
@@ -122,7 +113,7 @@ test "a batch at an end adds little to a bound that's already far out" {
   top = "c".repeat(500) + "b" + "c".repeat(501)
   bottom = "a".repeat(500) + "b" + "a".repeat(501)
   keys = batch(none, bottom, 100, alphabet) + [bottom, top] + batch(top, none, 100, alphabet)
-  expect_ordered(keys, alphabet)
+  expect check_sound(keys, alphabet) succeeds
   expect longest(keys) == top.size + 2
 }
 
@@ -131,7 +122,7 @@ test "a narrowing gap never runs out, and costs a character every five keys at m
   side = each(0..3)
   for round in 0..1000 {
     key = between(lower, upper)
-    expect_ordered([lower, key, upper], sortkeys.base62)
+    expect check_sound([lower, key, upper]) succeeds
     expect key.size <= 2 + round / 5
     if side == 0 or (side == 2 and round % 2 == 0) { lower = key } else { upper = key }
   }
