@@ -1,6 +1,8 @@
-// Repairs lists of a million items in a built program, with and without a limit.
+// Repairs lists of a million items in a built program, with and without a limit. This checks the
+// answers, and repair_time.stet checks the time.
 import random
 import sortkeys { Change, base62, batch, repair }
+import /tests/helpers { close_limits, ending_in_long_key }
 import /tests/lists { check_sound, with_changes }
 
 data Wrong { what: Text }
@@ -40,34 +42,18 @@ fn longest_rise(keys: [Text?]) -> Int {
   ends.size
 }
 
-// Every item is compared with the last, and mustn't pay for its length each time. The first three
-// are the ones that stay, since a batch between V and the last would need a million long keys.
-fn ending_in_long_key(zeros: Int) -> List<Text?> {
-  var keys: List<Text?> = ["W0", "W1", "W2"]
-  keys.grow_by(million, "V")
-  keys.push("V" + "0".repeat(zeros) + "1")
-  keys
-}
-
-// Expects a limit that's just above the long key's length to give the same changes as none, in
-// about the same time.
-fn verify_close_limits(zeros: Int, limits: [Int]) {
+// Expects a limit that's just above the long key's length to give the same changes as none.
+fn verify_close_limit(zeros: Int, limit: Int) {
   keys = ending_in_long_key(zeros)
-  var start = Clock.monotonic()
   changes = repair(keys)
-  allowed = (Clock.monotonic() - start) * 10 + 2s
   if changes.size != million + 1
       or changes[0] != (Change { position: 3, key: "W3" })
       or changes[million] != (Change { position: million + 3, key: "Z3B85" }) {
     fail Wrong { what: "{zeros} zeros: other changes" }
   }
 
-  for limit in limits {
-    start = Clock.monotonic()
-    limited = repair(keys, base62, limit)
-    took = Clock.monotonic() - start
-    if limited != changes { fail Wrong { what: "a limit of {limit}: other changes" } }
-    if took > allowed { fail Wrong { what: "a limit of {limit} took {took}" } }
+  if repair(keys, base62, limit) != changes {
+    fail Wrong { what: "a limit of {limit}: other changes" }
   }
 }
 
@@ -83,6 +69,5 @@ fn main() {
   verify("all equal", List.filled(million, "V"), million - 1)
   verify("all missing", List.filled(million, none), million)
   verify("one long key", ending_in_long_key(million), million + 1)
-  verify_close_limits(9_998, [10_049, 10_048, 10_010])
-  verify_close_limits(99_998, [100_048])
+  for (zeros, limit) in close_limits { verify_close_limit(zeros, limit) }
 }

@@ -1,8 +1,8 @@
 // Checks that a repair's time is in proportion to the size of its list and its changes, whatever
 // the limit. The measure is how long this machine takes just to `check` all of those keys.
 import random
-import sortkeys { Alphabet, batch, between, check, repair }
-import /tests/helpers { base62_characters }
+import sortkeys { Alphabet, base62, batch, between, check, repair }
+import /tests/helpers { base62_characters, close_limits, ending_in_long_key }
 
 data TooSlow { what: Text, took: Duration, allowed: Duration }
 
@@ -24,13 +24,18 @@ fn time_repair(what: Str, keys: [Text?], alphabet: Alphabet, limit: Int) {
   }
 }
 
+// A busy machine can stall any one run, but a slow repair is slow every time.
+fn verify_limit(what: Str, keys: [Text?], alphabet: Alphabet, limit: Int) {
+  time_repair(what, keys, alphabet, limit) catch TooSlow(_) {
+    time_repair(what, keys, alphabet, limit)
+  }
+}
+
+// Tries limits that are close to the longest key's length, and a distant one.
 fn verify(what: Str, keys: [Text?], alphabet: Alphabet) {
   longest = keys.map(key => Int(key?.size else 0)).max() else 0
   for spare in [-1, 0, 1, 2, 8, 16, 48, 49, 1_000_000_000] {
-    // A busy machine can stall any one run, but a slow repair is slow every time.
-    time_repair(what, keys, alphabet, longest + spare) catch TooSlow(_) {
-      time_repair(what, keys, alphabet, longest + spare)
-    }
+    verify_limit(what, keys, alphabet, longest + spare)
   }
 }
 
@@ -68,5 +73,9 @@ fn main() {
     var alike = batch(short, stem + characters[1..2], 2_000, alphabet).map(key => some(key))
     rng.shuffle(edit alike)
     verify("long keys that begin alike in base {characters.size}", alike, alphabet)
+  }
+
+  for (zeros, limit) in close_limits {
+    verify_limit("a long key after a million short ones", ending_in_long_key(zeros), base62, limit)
   }
 }

@@ -60,3 +60,21 @@ fn is_valid(text: Str, alphabet: Alphabet) -> Bool {
   check(text, alphabet) catch _ { return false }
   true
 }
+
+// Returns a million short keys and then a long one. A repair compares every item with the last, and
+// mustn't pay for its length each time. The first three are the ones that stay, since a batch
+// between V and the last would need a million long keys.
+pub fn ending_in_long_key(zeros: Int) -> List<Text?> {
+  var keys: List<Text?> = ["W0", "W1", "W2"]
+  keys.grow_by(1_000_000, "V")
+  keys.push("V" + "0".repeat(zeros) + "1")
+  keys
+}
+
+// Each is a count of zeros for `ending_in_long_key`, and a limit just above that key's length.
+pub const close_limits: List<(Int, Int)> = [
+  (9_998, 10_049),
+  (9_998, 10_048),
+  (9_998, 10_010),
+  (99_998, 100_048),
+]
