@@ -97,7 +97,7 @@ test "a refusal says what's wrong with the tag" {
 
 // Expects each of these different tags to get a key of its own that's valid, is in the gap and ends
 // with the tag. Returns how many of them didn't fit after the untagged key.
-fn expect_signed(lower: Text?, upper: Text?, tags: [Text], alphabet: Alphabet) -> Int {
+fn expect_tagged(lower: Text?, upper: Text?, tags: [Text], alphabet: Alphabet) -> Int {
   untagged = between(lower, upper, alphabet)
   var keys = Set<Text>(), lowered = 0
   for tag in tags {
@@ -124,11 +124,11 @@ test "every short tag gets a key of its own, in every place among short keys" {
   alphabet = Alphabet.new(characters)
   bounds = all_keys(characters, key_size)
   tags = all_tags(characters, tag_size)
-  var lowered = expect_signed(none, none, tags, alphabet)
+  var lowered = expect_tagged(none, none, tags, alphabet)
   for at, bound in bounds {
-    lowered += expect_signed(bound, none, tags, alphabet)
-    lowered += expect_signed(none, bound, tags, alphabet)
-    for upper in bounds[at + 1..] { lowered += expect_signed(bound, upper, tags, alphabet) }
+    lowered += expect_tagged(bound, none, tags, alphabet)
+    lowered += expect_tagged(none, bound, tags, alphabet)
+    for upper in bounds[at + 1..] { lowered += expect_tagged(bound, upper, tags, alphabet) }
   }
 
   expect lowered > 20
@@ -160,7 +160,7 @@ test "writers who crowd into the same gaps keep a list in order" (
     place = Int(pick) % (keys.size + 1)
     lower = copy keys.get(place - 1)
     upper = copy keys.get(place)
-    _ = expect_signed(lower, upper, tags, alphabet)
+    _ = expect_tagged(lower, upper, tags, alphabet)
     added = tags.map(tag => between_tagged(lower, upper, tag, alphabet))
     keys = keys[..place] + added.sorted() + keys[place..]
   }

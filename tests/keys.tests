@@ -1,4 +1,4 @@
-// Tries the rules in NOTES.md through the public calls alone.
+// Tries `between`, `batch` and `check` on many bounds, counts and alphabets, as a caller would.
 import sim
 import sortkeys { Alphabet, batch, between, check }
 import tasks { StopReport, isolated }
