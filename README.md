@@ -1,39 +1,72 @@
 # sortkeys
-Short string keys for collections that people put in order by hand, such as a task board's cards or a drawing's layers. Keys sort byte by byte, and another always fits before, after or between any of them, so moving an item rewrites only that item's key.
+This package makes short string keys for lists that people put in order by hand, such as a task board's cards or a drawing's layers. You store a key with each item, and sort by it. Another key always fits before, after or between any of them, so moving an item rewrites only that item's key.
 
-Add the package with `stet add PATH/TO/sortkeys local/sortkeys`, and then:
+## Giving a list its keys, and moving an item
+Add the package with `stet add PATH/TO/sortkeys local/sortkeys`.
+
+Call `batch` to give a new list its keys. To add or move an item, call `between` with the keys of its new neighbours, and save the answer as that item's key. Those two keys are the lower and the upper *bound*. Pass `none` for a side that has no neighbour.
 
 ```stet
 import local/sortkeys
 
-fn main() {
-  first = sortkeys.between(none, none)        // "V"
-  last = sortkeys.between(first, none)        // "W0"
-  top = sortkeys.between(none, first)         // "Uz"
-  middle = sortkeys.between(first, last)      // "VV"
-  pasted = sortkeys.batch(first, middle, 3)   // ["V7", "VF", "VN"]
-  Console.print("{top} {first} {pasted.join(" ")} {middle} {last}")
+data Card { title: Text, key: Text }
 
-  digits = sortkeys.Alphabet.new("0123456789")
-  Console.print(sortkeys.between("5", "60", digits))  // 55
+// Sorting by key gives the list's order.
+fn show(cards: [Card]) {
+  sorted = cards.sorted_by(card => card.key[..])
+  Console.print(sorted.map(card => "{card.title} ({card.key})").join(", "))
+}
+
+fn main() {
+  // A new list has no neighbours on either side.
+  titles = ["plan", "build", "test"]
+  var cards = List<Card>()
+  for at, key in sortkeys.batch(none, none, titles.size) {
+    cards.push(Card { title: titles[at], key })
+  }
+
+  show(cards)  // plan (Uz), build (V), test (W0)
+
+  // Add a card at the end, where it has no upper neighbour.
+  cards.push(Card { title: "ship", key: sortkeys.between(cards[2].key, none) })
+
+  // Move "test" between "plan" and "build". No other card's key changes.
+  cards[2].key = sortkeys.between(cards[0].key, cards[1].key)
+  show(cards)  // plan (Uz), test (UzV), build (V), ship (W1)
 }
 ```
 
-demo/main.stet is a small task board.
+demo/main.stet shows how to move a card from any place to any other.
 
+## The calls
 | Call | What it does |
 |-|-|
-| `between(lower, upper)` | Returns a key strictly between two neighbours. Either or both may be `none`. |
-| `between_tagged(lower, upper, tag)` | Returns such a key that ends with a writer's tag, so that two writers who fill the same gap get different keys. |
-| `batch(lower, upper, count)` | Returns that many keys, in increasing order. They're evenly spaced in a gap, and consecutive where a bound is `none`. |
-| `check(key)` | Fails with a `Flaw` if a text isn't a key. |
-| `repair(keys)` | Returns the fewest changes that give a list valid keys in its own order. It can also keep every key within a `limit`. |
-| `Alphabet.new(characters)` | Makes an alphabet of two or more ASCII characters, given in ascending byte order, or fails with `BadAlphabet`. |
+| `between(lower, upper)` | It returns a key strictly between two bounds. Either or both may be `none`. |
+| `batch(lower, upper, count)` | It returns that many keys, in increasing order. They're evenly spaced in a gap, and consecutive where a bound is `none`. |
+| `between_tagged(lower, upper, tag)` | It returns a key between two bounds that ends with a writer's tag. See "Several writers". |
+| `repair(keys)` | It returns the fewest changes that give a list valid keys in its own order, and can keep every key within a `limit`. See "Repairing a list". |
+| `check(key)` | It fails with a `Flaw` if a text isn't a key. |
 
-The first five take an alphabet as an optional next argument. The default is `base62` (0-9, A-Z, a-z), and `base36` (0-9, a-z) suits places that ignore case. `between` and `batch` fail with `BadBounds`, which is `:malformed_lower(flaw)`, `:malformed_upper(flaw)`, `:equal` or `:reversed`. A count below 0 or above 2^48 is the caller's bug, and panics. A batch is built in memory, so put your own limit on a count that comes from outside.
+Bad bounds are refused with `BadBounds`, which is `:malformed_lower(flaw)`, `:malformed_upper(flaw)`, `:equal` or `:reversed`. A count below 0 or above 2^48 is the caller's bug, and panics.
+
+A batch takes about 80 bytes of memory for each short key, so put your own limit on a count that comes from outside.
+
+Each call takes an alphabet as an optional next argument. The default is `base62` (0-9, A-Z, a-z), and `base36` (0-9, a-z) suits places that ignore case. `Alphabet.new(characters)` makes one from two or more ASCII characters in ascending byte order, or fails with `BadAlphabet`. With `Alphabet.new("0123456789")`, the key between `5` and `60` is `55`.
+
+## Storing the keys
+- **Compare them as bytes.** In a database, give the column a binary collation, such as `COLLATE "C"` in Postgres.
+- **Keep one alphabet for a list.** A key doesn't record which one made it.
+- **Don't trim them.** If an alphabet has a space, a key can end in one. In printable ASCII, `P` followed by a space is a key, and `P` alone is malformed.
+- **Don't add a suffix to a key yourself.** That can make it malformed, or move it past its neighbour. Pass the suffix to `between_tagged`, which prevents both.
+- **Don't bring keys from other fractional-indexing libraries,** since they aren't compatible. Here a key is a *whole part*, whose first characters give its length, and then a *fraction*, which may be empty and doesn't end in the alphabet's first character. format.stet has the details.
+
+## How long keys get
+- **Appending and prepending keep keys short.** After a million of either from `V`, a key has 5 characters, plus any tag. Smaller alphabets give longer keys.
+- **Inserting one at a time into the same narrowing gap lengthens them.** That adds a character every five or six keys in base62, and up to one for each key in smaller alphabets. Only `repair` takes a limit, so if you have one, see "A column of limited length".
+- **Use `batch` for several items at once.** A million keys between `V` and `W0` have at most 5 characters.
 
 ## Several writers
-`between` gives the same key to everyone who fills the same gap. So give each writer a tag of its own, and call `between_tagged`. It returns the key that `between` would, followed by the tag. That's an ordinary key afterwards.
+`between` gives the same key to everyone who fills the same gap. So give each writer a tag of its own, and call `between_tagged`. It returns the key that `between` would, followed by the tag. That's an ordinary key afterwards. `batch` and `repair` take no tag.
 
 ```stet
 import local/sortkeys
@@ -51,9 +84,11 @@ fn main() {
 
 **If that key would reach or pass the upper bound, the tag follows a lower key:** the one between the lower bound and the untagged key. Between `Uza7` and `Va7`, the untagged key is `V`, but `Vjoe` would sort after `Va7`, so `joe` gets `Uznjoe`. This only happens when the upper bound begins with the untagged key. So don't count on one gap's keys sorting in the order of their tags.
 
-To choose a tag:
+**Bring your own tie-break if keys can still be equal.** They can be if they come from `between`, `batch` or `repair`. So can tagged keys whose writers didn't see each other's, unless you choose the tags as below. In those cases, sort by key and then by id. Nothing fits between equal keys, so `repair` the list in that order before you insert there.
+
+### Choosing tags
 - **Use one or more characters of the alphabet, and don't end with its first,** which is `0` in base62 and base36. Any other tag fails with `BadTag`, which is `:empty`, `:foreign_character(at)` or `:trailing_zero`. Bad bounds fail first, with `BadBounds`.
-- **Give each writer a different one.** Two devices or tabs that write at the same time are two writers, even if they have one user.
+- **Give each writer a different one.** Two devices or tabs that write at the same time are two writers, even if they have one user. One tag can get the same key in different gaps: `ann` gets `VVann` both between `V` and `W0` and between `V1` and `Vz`.
 - **Make them all the same length.** Then different tags never get the same key, whatever neighbours their writers see. Mixed lengths are accepted, and get different keys in the same gap. But they can meet if one tag ends with the other: `11x` between `V` and `W0`, and `1x` between `VV` and `VV2`, both get `VV11x`.
 - **Keep them short.** A tag adds its length to the key. Tags don't pile up as you append or prepend, but they can in a narrowing gap, where a new key may have to repeat some of its neighbour's tag. After 300 inserts, each just after the last, a key has 63 characters with the tag `a7`, and 201 with `zzz`.
 
@@ -77,10 +112,8 @@ fn main() {
 
 Each digit more is good for ten times as many ids. Choose the width once, and have all of a list's writers use it, since an unpadded `1x` can still meet `000011x`.
 
-`batch` and `repair` take no tag.
-
 ## Repairing a list
-Give `repair` all of the items' keys, in the order that you want the items to have. An entry can be any text, or `none`. It returns a `Change` for each item that needs a new key, with its `position` (from 0) and that `key`, in order of position.
+Use `repair` when a list's keys are missing, malformed, equal, out of order or too long. Give it the keys in the order that you want the items to have. An entry can be any text, or `none`, and a malformed key is treated as a missing one. It returns a `Change` for each item that needs a new key, with its `position` (from 0) and that `key`, in order of position.
 
 ```stet
 import local/sortkeys
@@ -158,18 +191,10 @@ fn main() {
 
 **One repair can still rewrite many items,** even the whole list, since it replaces every key that's over its limit, and any that are in the way. Start with a batch of 200 keys in a column of 16, and make 2,000 inserts in the middle, each between the last two. That takes 39 repairs and 15,084 changes, with up to 990 in one repair. The column's own limit would take 1,781 repairs and 559,086 changes. A narrower column leaves less room, and so needs more repairs.
 
-## Using the keys
-- **Compare them as bytes.** In a database, give the column a binary collation, such as `COLLATE "C"` in Postgres.
-- **Keep one alphabet for a collection.** A key doesn't record which one made it.
-- **Use tags, or bring your own tie-break.** Writers with different tags who fill the same gap need none. Keys can still be equal if they come from `between`, `batch` or `repair`. So can tagged keys whose writers didn't see each other's, if the tags are the same or one ends with the other. If that can happen, sort by key and then by id. Nothing fits between equal keys, so `repair` the list in that order before you insert there.
-- **Don't add a suffix to a key yourself.** That can make it malformed, or move it past its neighbour. Pass the suffix to `between_tagged`, which prevents both.
-- **Use `batch` for several items at once.** A million keys between `V` and `W0` have at most 5 characters. Inserting one at a time into the same narrowing gap adds a character every five or six keys in base62, and up to one for each key in smaller alphabets, and only `repair` takes a limit. If your column's length is limited, follow the recipe above.
-- **Appending and prepending stay short.** After a million of either from `V`, a key has 5 characters, plus any tag. Smaller alphabets give longer keys.
-
-A key is a whole part, whose first characters give its length, and then a fraction that doesn't end in the alphabet's first character. format.stet has the details. Keys from other fractional-indexing libraries aren't compatible.
-
 ## What's proved
-For every alphabet, pair of bounds and count from 0 to 2^48, as long as memory lasts:
+The compiler proves that new keys are valid, in order and between their bounds, and that a repair leaves a list in your order with the fewest changes that its rules allow. The exact promises follow, and all of them assume that memory doesn't run out.
+
+These hold for every alphabet, pair of bounds and count from 0 to 2^48:
 - `between` and `batch` always finish without a panic. They succeed exactly when each bound is a valid key and the lower sorts before the upper, and `check` accepts exactly the valid keys.
 - Every key that they return is valid and strictly within its bounds. So there's always room for another.
 - A batch has exactly `count` keys, in strictly increasing order.
@@ -186,31 +211,32 @@ For every alphabet, pair of bounds and count from 0 to 2^48, as long as memory l
 - A refusal names the first thing that's wrong: the lower bound, then the upper, then their order. The flaw that it or `check` names is one that the text has, and is its first foreign character if there is one.
 - `Alphabet.new` accepts exactly two or more ascending ASCII characters, and otherwise names the first mistake.
 
-For every alphabet, pair of bounds and tag, as long as memory lasts:
+These hold for every alphabet, pair of bounds and tag:
 - `between_tagged` always finishes without a panic. It succeeds exactly when `between` would and the tag is valid. A refusal names what's wrong with the bounds, as above, or else the tag's flaw, which is its first foreign character if it has one.
 - Its key is valid, is strictly within its bounds, and ends with the tag.
 - Two different tags never get the same key for the same bounds. If they have the same length, they never do for any bounds.
 - The key is `between`'s followed by the tag whenever that sorts before the upper bound, and always if a bound is missing. Otherwise it's the key between the lower bound and `between`'s, followed by the tag.
 - In a gap, the key is no longer than the longer bound, plus the tag, plus one character.
 
-For every list, alphabet and limit, as long as memory lasts:
+These hold for every list, alphabet and limit:
 - `repair` always finishes without a panic. It's refused exactly when the rules in "Repairing a list" allow no choice of keys to keep. That never happens without a limit, or to an empty list.
 - Once its changes are saved, every item has a valid key that's within the limit and sorts strictly after the one before.
 - The changes are in order of position, and each run of them is the batch between the keys that stay on either side.
 - No choice that those rules allow has fewer changes, and a tie keeps the earliest items. That's for one repair, and doesn't promise room for the next insert.
 - A list gets no changes if its keys are already valid, strictly increasing and within the limit. So repeating a repair changes nothing more.
 
-The claims are on the calls in sortkeys.stet and alphabet.stet, and the rules about several calls are in proved.stet. They take "valid" to mean what `is_key` in format.stet says. The compiler also checks that `between`, `between_tagged`, `batch`, `check` and `repair` use no clock, random numbers or stored state.
+The claims are on the calls in sortkeys.stet and alphabet.stet, and the rules about several calls are in proved.stet. Their terms are defined in specs/, and they take "valid" to mean what `is_key` in format.stet says. The compiler also checks that `between`, `between_tagged`, `batch`, `check` and `repair` use no clock, random numbers or stored state.
 
 ## What's only tested
-- That keys are the same as in earlier versions, since a proof can't see a claim change along with the code. tests/pinned.tests has the first version's keys for six alphabets, a checksum of its keys for every size of alphabet, and the characters of `base62` and `base36`.
-- That the default alphabet is `base62`.
-- How fast keys usually grow in a narrowing gap. What's proved is that each insert adds at most one character, plus any tag.
-- That tags don't pile up over a run of appends or prepends.
-- That a distant limit gives the same repair as none, and the sizes of list that a small limit is enough for. tests/model.tests also compares `repair` with a model that tries every choice.
-- That the recipe for a column leaves room, and is only refused where the column's own limit is, and that the recipe for a tag gives valid, different tags of one length. They're demo/column.stet and demo/writers.stet, and a test checks that this page shows the same code.
-- The wording of the error messages.
-- That a repair's time follows the size of its list and its changes. test/repair_time.stet times it beside long keys, with limits close to their length.
-- That a million keys, a bound or a tag of a million characters, or a repair of a million items in any order, can be handled in practice. Nothing is proved about time or memory.
+Nothing is proved about time or memory. Tests check the following on some inputs:
+- Keys are the same as in earlier versions. A proof can't see a claim change along with the code, so tests/pinned.tests has the first version's keys for six alphabets, a checksum of its keys for every size of alphabet, and the characters of `base62` and `base36`.
+- The default alphabet is `base62`.
+- Keys grow in a narrowing gap at the rates that this page gives for base62. What's proved is that each insert adds at most one character, plus any tag.
+- Tags don't pile up over a run of appends or prepends.
+- A limit far above the keys' lengths gives the same repair as none, and a small limit is enough for the sizes of list given above. tests/model.tests also compares `repair` with a model that tries every choice.
+- The recipe for a column leaves room, and is only refused where the column's own limit is. The recipe for a tag gives valid, different tags of one length. Both are in demo/ with this page's first example, and a test checks that this page shows the same code.
+- The error messages say what's wrong.
+- A repair's time follows the size of its list and its changes. test/repair_time.stet times it beside long keys, with limits close to their length.
+- The package can handle a million keys, a bound or a tag of a million characters, and a repair of a million items in any order.
 
 A count's range is checked at run time, unless the caller's compiler proves it.

@@ -5,6 +5,7 @@ import ./lists { with_changes }
 
 const readme: [u8] = embed "../README.md"
 const main_module: [u8] = embed "../sortkeys.stet"
+const quick_start_demo: [u8] = embed "../demo/quick_start.stet"
 const column_demo: [u8] = embed "../demo/column.stet"
 const writers_demo: [u8] = embed "../demo/writers.stet"
 
@@ -65,5 +66,6 @@ fn is_shown(program: [u8]) -> Bool {
   readme.contains("```stet\n{as_imported}```")
 }
 
+test "README.md shows the first example that's tested" { expect is_shown(quick_start_demo) }
 test "README.md shows the recipe for a column that's tested" { expect is_shown(column_demo) }
 test "README.md shows the recipe for a tag that's tested" { expect is_shown(writers_demo) }
