@@ -84,13 +84,17 @@ fn main() {
 
 **If that key would reach or pass the upper bound, the tag follows a lower key:** the one between the lower bound and the untagged key. Between `Uza7` and `Va7`, the untagged key is `V`, but `Vjoe` would sort after `Va7`, so `joe` gets `Uznjoe`. This only happens when the upper bound begins with the untagged key. So don't count on one gap's keys sorting in the order of their tags.
 
+**Two writers' runs of items interleave.** If Ann and Joe each append three items after `V` without seeing the other's, those sort as `W0ann`, `W0joe`, `W1ann`, `W1joe`, `W2ann`, `W2joe`.
+
 **Bring your own tie-break if keys can still be equal.** They can be if they come from `between`, `batch` or `repair`. So can tagged keys whose writers didn't see each other's, unless you choose the tags as below. In those cases, sort by key and then by id. Nothing fits between equal keys, so `repair` the list in that order before you insert there.
 
 ### Choosing tags
 - **Use one or more characters of the alphabet, and don't end with its first,** which is `0` in base62 and base36. Any other tag fails with `BadTag`, which is `:empty`, `:foreign_character(at)` or `:trailing_zero`. Bad bounds fail first, with `BadBounds`.
 - **Give each writer a different one.** Two devices or tabs that write at the same time are two writers, even if they have one user. One tag can get the same key in different gaps: `ann` gets `VVann` both between `V` and `W0` and between `V1` and `Vz`.
 - **Make them all the same length.** Then different tags never get the same key, whatever neighbours their writers see. Mixed lengths are accepted, and get different keys in the same gap. But they can meet if one tag ends with the other: `11x` between `V` and `W0`, and `1x` between `VV` and `VV2`, both get `VV11x`.
-- **Keep them short.** A tag adds its length to the key. Tags don't pile up as you append or prepend, but they can in a narrowing gap, where a new key may have to repeat some of its neighbour's tag. After 300 inserts, each just after the last, a key has 63 characters with the tag `a7`, and 201 with `zzz`.
+- **Keep them short, and mind their first characters, which can matter more.** A tag adds its length to the key. Tags don't pile up as you append or prepend, but they can in a narrowing gap, where a new key may have to repeat some of its neighbour's tag.
+  - Tags that begin with the alphabet's last few characters pile up quickly. Start between `V` and `W0`, and make 300 inserts, each just after the last. The last key has 51 characters with no tag, 58 with `000011x`, 297 with `y`, and 598 with `zy7Mxpog`.
+  - Tags that begin alike pile up when two writers keep filling the gap between their last two keys, and **that affects the padded tags of the recipe below.** From between `V` and `W0`, `000001x` and `000002x` get `VV000002000001x` and `VV000002000002x` in the second round, and keys of 183 characters in the 30th. With `ann` and `joe`, the 30th round's keys have 34.
 
 **To turn a numeric id into a tag, pad it with zeros to a fixed width, and add a letter.** This recipe is good for a million ids, from 0 to 999,999, in base62 or base36:
 
@@ -136,14 +140,18 @@ fn main() {
 
 **A repair needs the whole list,** and not just a page of it, since a new key may reach or pass those of the items that you left out. Of `V`, `W0`, `W0`, `W1`, repairing only the first three gives the third `W1`, which the fourth holds.
 
+**A repair with the wrong alphabet can rewrite a sound list.** `hz`, `i`, `j0` needs no changes in base36, but in the default alphabet it becomes `Uz`, `V`, `W0`.
+
 **Save the changes together,** as in one transaction, since a new key may equal one that another changed item still holds. If the column has a unique constraint, defer it until they're all saved.
 
 **Nobody else may write to a list from when it's read for a repair until the changes are saved.** An insert or move that was prepared from the old keys, such as an offline writer's, must ask again with its neighbours' new keys. Otherwise its item can land in the wrong place. Nothing warns you, even with tags, and no later repair notices. Say that Ann repairs `V`, `W0`, `W0`, `W0`, `W1`, and her fourth item gets `W0f`. Joe inserts after that item from the old keys and gets `W0Vjoe`, so his item is fourth when it should be fifth. If he asks again, between `W0f` and `W1`, he gets `W0pjoe`, which is fifth.
 
+A repair follows these rules:
 - The keys that stay are valid and strictly increasing. Each run of other items gets the `batch` between the keys that stay on either side.
 - As many keys stay as can, and a tie keeps the item at the first position where the choices differ. So two writers who repair the same list get the same changes.
 - With no limit, a repair never fails, and length plays no part. New keys beside a very long one may be just as long, so give a limit for a list from outside.
 - With a limit, a choice counts only if every key, kept or new, has at most that many characters. If none does, not even keeping nothing, `repair` fails with `BadLimit`, which is `:too_small`. In base62, a limit of 2 is enough for any list of up to 125 items, 3 for 7,813, 4 for 484,469 and 5 for 30 million.
+- A repair that keeps nothing uses only keys with no fraction, so it may refuse a limit that enough keys are within. It refuses 126 missing keys with a limit of 2, though 186 keys are that short.
 - Whatever the limit, a repair's time is roughly in proportion to the size of the list and its changes, in characters.
 
 ## A column of limited length
