@@ -107,8 +107,8 @@ fn Items.longest_chains(self) -> List<Chain> {
     }
 
     // The search only tried the heads on each side of `rest`, but their order settles the others.
-    prove rest == 0 or @slack(at) <= @slack(heads[rest - 1].at)
-    prove rest == heads.size or @slack(at) > @slack(heads[rest].at)
+    prove (rest == 0 or @slack(at) <= @slack(heads[rest - 1].at))
+      and (rest == heads.size or @slack(at) > @slack(heads[rest].at))
 
     // So the item can precede exactly the first `rest` heads.
     prove every n in 0..heads.size { (n < rest) == (@slack(at) <= @slack(heads[n].at)) }

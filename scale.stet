@@ -98,7 +98,6 @@ internal fn SplitValue.is_at_most(self, other: SplitValue) -> Bool {
 
   // A repair spends much of its time here, so this reads the digits once, and not twice.
   same = @high.common_prefix(other.high).size
-  proof less_past(@high, other.high, same)
   if same == @high.size { return same < other.high.size or @low <= other.low }
   same < other.high.size and @high[same] < other.high[same]
 }

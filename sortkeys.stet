@@ -142,8 +142,10 @@ pub fn between_tagged(lower: Str?, upper: Str?, tag: Str, alphabet: Alphabet = b
     proof prefix_is_in_a_gap(untagged, lower, to, alphabet)
     below = between(lower, untagged, alphabet)
 
-    // The untagged key doesn't begin with this one, so no tag can carry this one up to it.
+    // The untagged key doesn't begin with this one.
     proof lower_key_is_no_prefix(below, untagged, lower, to, alphabet)
+
+    // So no tag can carry this one up to it.
     proof only_a_prefix_is_passed(below.bytes, tag.bytes, untagged.bytes)
     return below + tag
   }

@@ -96,6 +96,7 @@ proof fn crossing_takes_many_steps(tier: Int, count: Int, base: Base) {
   require tier_start(tier + 1, base) - tier_start(tier, base) <= count
   claim max(tier, -tier) < digit_count(count, base)
 
+  // A tier's count is exponential in its distance from the middle.
   prove base.power(max(tier, -tier)) <= tier_count(tier, base)
 }
 

@@ -239,7 +239,6 @@ proof fn item_is_sound(
   spec run = run_of(kept, at)
   spec from = run_start(kept, run, keys.size)
   spec to = run_end(kept, run, keys.size)
-  prove from <= at <= to and fills_run(changes, from, to, keys, alphabet)
   prove is_changed(changes, at) == (at < to)
   prove is_changed(changes, at - 1) == (at > from)
 }
