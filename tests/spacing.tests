@@ -21,13 +21,15 @@ fn distance(from: Integer, to: Integer) -> Int { to.sub(from).to_int() else pani
 // Expects keys that use no more digits than it takes to fit them, and that leave gaps which differ
 // by at most 1 in the last of those digits.
 fn expect_even(lower: Str, upper: Str, count: Int, base: Base) {
+  // This comes first because it refuses equal bounds, for which no width would ever be enough.
+  keys = batch(lower, upper, count, plain_alphabet(base))
   var width = 0
   while distance(rounded_down(lower, width, base), rounded_up(upper, width, base)) <= count {
     width += 1
   }
 
   var last = rounded_down(lower, width, base), gaps = List<Int>()
-  for key in batch(lower, upper, count, plain_alphabet(base)) {
+  for key in keys {
     point = rounded_down(key, width, base)
     expect point == rounded_up(key, width, base)
     gaps.push(distance(last, point))
